@@ -1,0 +1,59 @@
+// The geometry of one cubic Bézier curve.
+import ./outline { Point }
+
+pub data Cubic { start: Point, first_handle: Point, second_handle: Point, end: Point }
+
+// Returns the cubic that traces the same points as a quadratic, at the same parameters.
+pub fn Cubic.of_quadratic(start: Point, handle: Point, end: Point) -> Cubic {
+  Cubic {
+    start,
+    first_handle: start.mix(handle, 2.0 / 3.0),
+    second_handle: end.mix(handle, 2.0 / 3.0),
+    end,
+  }
+}
+
+pub fn Cubic.points(self) -> [Point; 4] { [@start, @first_handle, @second_handle, @end] }
+
+pub fn Cubic.reversed(self) -> Cubic {
+  Cubic { start: @end, first_handle: @second_handle, second_handle: @first_handle, end: @start }
+}
+
+// Returns the part of the curve between two parameters.
+pub fn Cubic.part(self, from: F64, to: F64) -> Cubic {
+  Cubic {
+    start: @blossom(from, from, from),
+    first_handle: @blossom(from, from, to),
+    second_handle: @blossom(to, to, from),
+    end: @blossom(to, to, to),
+  }
+}
+
+// De Casteljau's construction, with a parameter of its own for each level.
+inline fn Cubic.blossom(self, r: F64, s: F64, t: F64) -> Point {
+  a = @start.mix(@first_handle, r)
+  b = @first_handle.mix(@second_handle, r)
+  c = @second_handle.mix(@end, r)
+  a.mix(b, s).mix(b.mix(c, s), t)
+}
+
+// Returns the unit vector in which the curve leaves its start, or none if the curve is just a
+// point. A handle that lies on the start says nothing, so the next control point decides.
+pub fn Cubic.start_direction(self) -> Point? {
+  direction(@start, @first_handle)
+    else direction(@start, @second_handle)
+    else direction(@start, @end)
+}
+
+// Returns the unit vector from one point toward another, or none if they're the same.
+pub fn direction(from: Point, to: Point) -> Point? {
+  if from == to { return none }
+
+  // Scaling comes first, since the square of a very large or very small offset isn't a float.
+  offset = to - from
+  scaled = offset / magnitude(offset)
+  scaled / scaled.length()
+}
+
+// Returns the size of a point's larger coordinate.
+pub fn magnitude(point: Point) -> F64 { max(point.x.abs(), point.y.abs()) }
