@@ -29,6 +29,19 @@ pub fn Cubic.part(self, from: F64, to: F64) -> Cubic {
   }
 }
 
+// Returns the parts before and after the parameter 0.5, in fewer steps than `part` takes.
+pub fn Cubic.halves(self) -> (Cubic, Cubic) {
+  a = @start.mix(@first_handle, 0.5)
+  b = @first_handle.mix(@second_handle, 0.5)
+  c = @second_handle.mix(@end, 0.5)
+  (before, after) = (a.mix(b, 0.5), b.mix(c, 0.5))
+  middle = before.mix(after, 0.5)
+  (
+    Cubic { start: @start, first_handle: a, second_handle: before, end: middle },
+    Cubic { start: middle, first_handle: after, second_handle: c, end: @end },
+  )
+}
+
 // De Casteljau's construction, with a parameter of its own for each level.
 inline fn Cubic.blossom(self, r: F64, s: F64, t: F64) -> Point {
   a = @start.mix(@first_handle, r)

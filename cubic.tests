@@ -10,6 +10,11 @@ test "a part traces the curve between its parameters" (grid: GridCubic, a: u8, b
   expect distance(cubic_at(curve.part(from, to), t), expected) < 1e-12
 }
 
+test "the halves are the parts on each side of the middle" (grid: GridCubic) {
+  curve = grid.cubic()
+  expect curve.halves() == (curve.part(0.0, 0.5), curve.part(0.5, 1.0))
+}
+
 test "a quadratic is the same curve as a cubic" (a: GridPoint, b: GridPoint, c: GridPoint, at: u8) {
   curve = Cubic.of_quadratic(a.point(), b.point(), c.point())
   expected = quadratic_at(a.point(), b.point(), c.point(), fraction(at))
