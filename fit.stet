@@ -1,0 +1,129 @@
+// Replaces one cubic with a given number of quadratic pieces, and says whether they're close
+// enough.
+//
+// Piece i of n stands for the cubic's parameters from i/n to (i + 1)/n. Each handle is worked out
+// by itself, so a count can be turned down after a look at one piece, with nothing allocated.
+import ./cubic { Cubic, direction, magnitude }
+import ./error_bound { stays_within }
+import ./outline { Handles, Point, joint }
+
+pub type Count = Size where it >= 1
+
+// Working out a piece and its error rounds by less than this share of the largest number involved.
+const rounding = 64.0 * F64.epsilon()
+
+// Any finer, and rounding could take up so much of the tolerance that no count would pass.
+pub fn finest_tolerance(curve: Cubic) -> F64 { 4.0 * rounding * largest_coordinate(curve) }
+
+// Floats are evenly spaced below the smallest normal one, so smaller coordinates round as it does.
+fn largest_coordinate(curve: Cubic) -> F64 {
+  var largest = F64.smallest_normal()
+  for point in curve.points() { largest = max(largest, magnitude(point)) }
+  largest
+}
+
+// A curve and a tolerance, with what's needed again for every count.
+pub type Fit {
+  curve: Cubic,
+  tolerance: F64,
+  error_limit: F64,  // What's left of the tolerance after an allowance for rounding.
+  extent: F64,       // How far the control points get from the start, along either axis.
+  start: Tangent,
+  end: Tangent,
+}
+
+// The ray on which the handle next to an endpoint has to lie. At the end it points backward. A
+// curve that's just a point has no direction, and its heading is zero.
+type Tangent { origin: Point, heading: Point, handle_length: F64 }
+
+pub fn Fit.new(curve: Cubic, tolerance: F64) -> Fit {
+  var extent = 0.0
+  for point in curve.points() { extent = max(extent, magnitude(point - curve.start)) }
+
+  Fit {
+    curve,
+    tolerance,
+    error_limit: tolerance - rounding * tolerance - rounding * largest_coordinate(curve),
+    extent,
+    start: Tangent.at_start(curve),
+    end: Tangent.at_start(curve.reversed()),
+  }
+}
+
+pub fn Fit.handles(self, count: Count) -> Handles {
+  List.filled_by(count, index => @handle(count, index))
+}
+
+// Whether one of the pieces that `handles` describes is within the tolerance all along its length.
+pub fn Fit.piece_passes(self, count: Count, index: Size) -> Bool {
+  handle = @handle(count, index)
+  if count == 1 and not @keeps_both_directions(handle) { return false }
+
+  start = if index == 0 { @curve.start } else { joint(@handle(count, index - 1), handle) }
+  end = if index == count - 1 { @curve.end } else { joint(handle, @handle(count, index + 1)) }
+  stays_within(Cubic.of_quadratic(start, handle, end), @part(count, index), @error_limit)
+}
+
+fn Fit.part(self, count: Count, index: Size) -> Cubic {
+  @curve.part(F64(index) / F64(count), F64(index + 1) / F64(count))
+}
+
+fn Fit.handle(self, count: Count, index: Size) -> Point {
+  if count == 1 { return @single_handle() }
+  if index == 0 { return @end_handle(@start, count) }
+  if index == count - 1 { return @end_handle(@end, count) }
+  midpoint_handle(@part(count, index))
+}
+
+// Returns the handle of the quadratic that meets a cubic at both ends and in the middle.
+fn midpoint_handle(curve: Cubic) -> Point {
+  handles = joint(curve.first_handle, curve.second_handle)
+  handles + (handles - joint(curve.start, curve.end)) / 2
+}
+
+// Returns the handle that gives the first or last piece the cubic's own velocity at its endpoint.
+fn Fit.end_handle(self, tangent: Tangent, count: Count) -> Point {
+  tangent.at(max(1.5 * tangent.handle_length / F64(count), @least_reach(count)))
+}
+
+// A handle on its endpoint would lose the direction, so it's kept at least this far out. That's
+// little beside the piece, and it costs at most a twelfth of the tolerance.
+fn Fit.least_reach(self, count: Count) -> F64 { min(@tolerance, @extent / F64(count)) / 8.0 }
+
+// A lone handle has to lie on both tangents. If they don't meet, `piece_passes` turns it down.
+fn Fit.single_handle(self) -> Point {
+  // The tangents of a straight curve overlap, and where they seem to cross is only rounding.
+  ideal = midpoint_handle(@curve)
+  least = min(@least_reach(1), magnitude(@curve.end - @curve.start) / 2.0)
+  for tangent in [@start, @end] {
+    handle = tangent.at(max((ideal - tangent.origin).dot(tangent.heading), least))
+    if @keeps_both_directions(handle) { return handle }
+  }
+
+  chord = @end.origin - @start.origin
+  @start.at(chord.cross(@end.heading) / @start.heading.cross(@end.heading))
+}
+
+fn Fit.keeps_both_directions(self, handle: Point) -> Bool {
+  if @extent == 0.0 { return true }
+
+  // This is in radians. Directions are less exact in a small curve that's far from the origin.
+  slack = 1e-9 + rounding * (largest_coordinate(@curve) / @extent)
+  @start.points_at(handle, slack) and @end.points_at(handle, slack)
+}
+
+fn Tangent.at_start(curve: Cubic) -> Tangent {
+  heading = curve.start_direction() else Point.zero()
+  Tangent {
+    origin: curve.start,
+    heading,
+    handle_length: (curve.first_handle - curve.start).dot(heading),
+  }
+}
+
+fn Tangent.at(self, distance: F64) -> Point { @origin + @heading * distance }
+
+fn Tangent.points_at(self, point: Point, slack: F64) -> Bool {
+  toward = direction(@origin, point) else return false
+  toward.dot(@heading) > 0.0 and toward.cross(@heading).abs() <= slack
+}

@@ -1,0 +1,80 @@
+import ./helpers { GridCubic, GridPoint, cubic, direction_error, distance, sampled_error }
+import ./outline { point }
+
+type FewPieces = Int where 1 <= it <= 12
+
+const quarter_circle = cubic(point(100, 0), point(100, 56), point(56, 100), point(0, 100))
+
+fn Fit.all_pass(self, count: Count) -> Bool {
+  every index in 0..count { @piece_passes(count, index) }
+}
+
+test "one piece has its handle where the tangents cross" {
+  fit = Fit(quarter_circle, 10.0)
+  expect fit.handles(1) == [point(100, 100)]
+  expect fit.all_pass(1)
+  expect not Fit(quarter_circle, 1.0).all_pass(1)
+}
+
+test "two pieces have their handles on the tangents" {
+  expect Fit(quarter_circle, 1.0).handles(2) == [point(100, 42), point(42, 100)]
+}
+
+test "one piece can't follow tangents that don't meet, whatever the tolerance" {
+  curve = each(
+    cubic(point(0, 0), point(0, 10), point(10, 10), point(10, 0)),  // An arch.
+    cubic(point(0, 0), point(5, 5), point(5, -5), point(10, 0)),  // An S.
+    cubic(point(0, 0), point(-5, 10), point(15, 10), point(10, 0)),  // A bulb.
+    cubic(point(0, 0), point(10, 10), point(-10, 10), point(0, 0)),  // A loop.
+    cubic(point(0, 0), point(1, 3), point(9, 4), point(3, 9)),  // It starts out toward its end.
+  )
+
+  expect not Fit(curve, 1e9).all_pass(1)
+  expect Fit(curve, 1e9).all_pass(2)
+}
+
+test "a straight curve can be one piece, wherever its handles are" {
+  (start, end) = (point(0.1, 0.7), point(30.3, 11.9))
+  (first, second) = each((0.0, 1.0), (0.0, 0.1), (0.9, 1.0), (0.3, 0.6), (1.5, 1.5), (99.0, -98.0))
+  curve = cubic(start, start.mix(end, first), end.mix(start, 1.0 - second), end)
+  fit = Fit(curve, 1000.0)
+  expect fit.all_pass(1)
+  expect direction_error(curve, fit.handles(1)) < 1e-9
+}
+
+test "a quadratic in disguise gets its handle back" (a: GridPoint, b: GridPoint, c: GridPoint) {
+  shift = each(point(0, 0), point(5e6, -3e7))
+  (start, handle, end) = (a.point() + shift, b.point() + shift, c.point() + shift)
+  if handle == start or handle == end { return }  // No handle there could show a direction.
+  fit = Fit(Cubic.of_quadratic(start, handle, end), 1e-4)
+  expect fit.all_pass(1)
+  expect distance(fit.handles(1)[0], handle) < 1e-4
+}
+
+test "a curve that's just a point stays there" {
+  dot = point(3, 4)
+  count = each(1..5)
+  fit = Fit(cubic(dot, dot, dot, dot), 0.001)
+  expect fit.all_pass(count)
+  expect fit.handles(count) == List.filled(count, dot)
+}
+
+test "a handle on its endpoint, or a hair from it, still gives a direction" {
+  start = point(100, 200)
+  handle = each(start, point(100.0.nextafter(101.0), 200))
+  curve = cubic(start, handle, point(150, 300), point(300, 300))
+  expect direction_error(curve, Fit(curve, 1.0).handles(each(2..9))) < 1e-9
+}
+
+test "a count passes if its pieces are close enough" (grid: GridCubic, count: FewPieces, size: u8) {
+  (curve, tolerance) = (grid.cubic(), 0.01 * 1.05.powi(size))
+  fit = Fit(curve, tolerance)
+  handles = fit.handles(count)
+  if fit.all_pass(count) {
+    expect sampled_error(curve, handles) <= tolerance
+    expect direction_error(curve, handles) < 1e-9
+  } else if count > 1 {
+    // The samples may just miss the peak.
+    expect sampled_error(curve, handles) > tolerance * 0.999
+  }
+}
