@@ -1,7 +1,13 @@
 // The geometry of one cubic Bézier curve.
-import ./outline { Point }
+import ./outline { Contour, Point }
 
 pub data Cubic { start: Point, first_handle: Point, second_handle: Point, end: Point }
+
+// Returns one of a contour's segments, if it's a cubic.
+pub fn Cubic.of_segment(contour: Contour, index: Size) -> Cubic? {
+  :cubic(first_handle, second_handle, end) = contour.segments[index] else return none
+  Cubic { start: contour.start_of(index), first_handle, second_handle, end }
+}
 
 // Returns the cubic that traces the same points as a quadratic, at the same parameters.
 pub fn Cubic.of_quadratic(start: Point, handle: Point, end: Point) -> Cubic {

@@ -33,6 +33,11 @@ pub fn Segment.end(self) -> Point {
   }
 }
 
+// Returns the point at which one of the contour's segments starts.
+pub fn Contour.start_of(self, index: Size) -> Point {
+  if index == 0 { @start } else { @segments[index - 1].end() }
+}
+
 pub fn QuadraticSegment.end(self) -> Point {
   match self {
     :line(end) | :quadratic(_, end) => end

@@ -1,0 +1,121 @@
+import ./helpers { GridPoint, cubic, direction_error, sampled_error }
+
+// A quarter of a disk.
+fn wedge(radius: F64) -> Outline {
+  near = radius * 0.5625
+  segments: List<Segment> = [
+    :line(point(radius, 0)),
+    :cubic(point(radius, near), point(near, radius), point(0, radius)),
+  ]
+
+  Outline { contours: [Contour { start: point(0, 0), segments }] }
+}
+
+fn handle_counts(shape: QuadraticOutline) -> List<Int> {
+  shape.contours.flat_map(contour => contour.segments.map(segment => match segment {
+    :line(_) => 0
+    :quadratic(handles, _) => handles.size
+  }))
+}
+
+test "a cubic becomes one segment, with its inner joints left out" {
+  segments: List<QuadraticSegment> = [
+    :line(point(64, 0)),
+    :quadratic([point(64, 27), point(27, 64)], point(0, 64)),
+  ]
+
+  expect convert(wedge(64.0), 1.0).contours
+    == [QuadraticContour { start: point(0, 0), segments, is_closed: true }]
+}
+
+test "variants are all split like the one that needs it most" {
+  expect handle_counts(convert(wedge(10.0), 1.0)) == [0, 1]
+  expect handle_counts(convert(wedge(1000.0), 1.0)) == [0, 5]
+  converted = convert_all([wedge(10.0), wedge(1000.0), wedge(0.0)], 1.0)
+  expect converted.map(shape => handle_counts(shape)) == [[0, 5], [0, 5], [0, 5]]
+}
+
+test "each curve gets its own count" {
+  both = Outline { contours: wedge(1000.0).contours + wedge(10.0).contours }
+  expect handle_counts(convert(both, 1.0)) == [0, 5, 0, 1]
+}
+
+test "there may be no variants, contours or segments" {
+  expect convert_all([], 1.0).is_empty()
+  expect convert(Outline { contours: [] }, 1.0).contours.is_empty()
+  anchor = Contour { start: point(1, 2), segments: [], is_closed: false }
+  expect convert(Outline { contours: [anchor] }, 1.0).contours
+    == [QuadraticContour { start: point(1, 2), segments: [], is_closed: false }]
+}
+
+test "variants that don't correspond are refused" {
+  var corner = wedge(5.0)
+  corner.contours[0].segments[1] = :line(point(0, 5))
+  expect convert_all([wedge(1.0), wedge(2.0), corner], 1.0) fails :mismatch(Mismatch {
+    variant: 2,
+    contour: 0,
+    segment: 1,
+    expected: :cubic,
+    found: :line,
+  })
+}
+
+// A generated family has three variants, and each of its points has a position in each.
+data Moving { positions: [GridPoint; 3] }
+
+type MovingSegment =
+  | line(Moving)
+  | quadratic(Moving, Moving, Moving)
+  | cubic(Moving, Moving, Moving)
+
+data MovingContour { start: Moving, segments: List<MovingSegment>, is_closed: Bool }
+
+fn variants_of(family: [MovingContour]) -> List<Outline> {
+  List.filled_by(3, v => Outline { contours: family.map(contour => contour.at(v)) })
+}
+
+fn Moving.at(self, v: Int) -> Point { @positions[v].point() }
+
+fn MovingContour.at(self, v: Int) -> Contour {
+  segments = @segments.map(segment => match segment {
+    :line(end) => Segment.line(end.at(v))
+    :quadratic(a, b, end) => Segment.quadratic([a.at(v), b.at(v)], end.at(v))
+    :cubic(a, b, end) => Segment.cubic(a.at(v), b.at(v), end.at(v))
+  })
+
+  Contour { start: @start.at(v), segments, is_closed: @is_closed }
+}
+
+fn expect_faithful(original: Contour, converted: QuadraticContour, tolerance: F64) {
+  expect converted.start == original.start and converted.is_closed == original.is_closed
+  expect converted.segments.size == original.segments.size
+  var start = original.start
+  for index, segment in original.segments {
+    replacement = converted.segments[index]
+    match segment {
+      :line(end) => expect replacement == :line(end)
+      :quadratic(handles, end) => expect replacement == :quadratic(handles, end)
+      :cubic(a, b, end) => {
+        :quadratic(handles, new_end) = replacement else panic("a cubic became a line")
+        expect new_end == end
+        expect sampled_error(cubic(start, a, b, end), handles) <= tolerance
+        expect direction_error(cubic(start, a, b, end), handles) < 1e-9
+      }
+    }
+
+    start = segment.end()
+  }
+}
+
+test "any family comes back compatible and faithful" (family: List<MovingContour>, size: u8) {
+  (variants, tolerance) = (variants_of(family), 0.02 * 1.04.powi(size))
+  converted = convert_all(variants, tolerance)
+  expect converted.size == 3
+  for v, shape in converted {
+    expect handle_counts(shape) == handle_counts(converted[0])
+    expect shape.contours.size == family.size
+    for c, contour in shape.contours {
+      expect_faithful(variants[v].contours[c], contour, tolerance)
+    }
+  }
+}
