@@ -1,4 +1,4 @@
-// Converts variants that are known to correspond.
+// Converts variants in which `first_problem` has found nothing wrong.
 import ./cubic { Cubic }
 import ./fit { Count, Fit }
 import ./outline { Contour, Outline, QuadraticContour, QuadraticOutline, QuadraticSegment }

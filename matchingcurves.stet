@@ -6,6 +6,7 @@ pub module
 import ./conversion
 import ./correspondence
 import ./outline
+import ./problems
 
 pub type Point = outline.Point
 pub type Handles = outline.Handles
@@ -18,8 +19,8 @@ pub type QuadraticOutline = outline.QuadraticOutline
 pub type Piece = outline.Piece
 pub type Kind = correspondence.Kind
 pub type Mismatch = correspondence.Mismatch
-
-pub type Problem = mismatch(Mismatch)
+pub type Place = problems.Place
+pub type Problem = problems.Problem
 
 pub fn point(x: F64, y: F64) -> Point { outline.point(x, y) }
 
@@ -27,7 +28,7 @@ pub fn point(x: F64, y: F64) -> Point { outline.point(x, y) }
 // one quadratic segment, with the same number of handles in every variant. Other segments are kept
 // as they are. The tolerance is a distance, in the same units as the points.
 pub fn convert_all(variants: [Outline], tolerance: F64) -> List<QuadraticOutline> fails Problem {
-  if correspondence.first_mismatch(variants) is some(found) { fail :mismatch(found) }
+  if problems.first_problem(variants, tolerance) is some(problem) { fail problem }
   conversion.convert(variants, tolerance)
 }
 

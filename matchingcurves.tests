@@ -1,4 +1,5 @@
-import ./helpers { GridPoint, cubic, direction_error, sampled_error }
+import arrays
+import ./helpers { GridCubic, GridPoint, cubic, direction_error, sampled_error }
 
 // A quarter of a disk.
 fn wedge(radius: F64) -> Outline {
@@ -118,4 +119,54 @@ test "any family comes back compatible and faithful" (family: List<MovingContour
       expect_faithful(variants[v].contours[c], contour, tolerance)
     }
   }
+}
+
+fn one_curve(start: Point, a: Point, b: Point, end: Point) -> Outline {
+  Outline { contours: [Contour { start, segments: [:cubic(a, b, end)], is_closed: false }] }
+}
+
+fn only_handles(shape: QuadraticOutline) -> Handles {
+  :quadratic(handles, _) = shape.contours[0].segments[0] else panic("a cubic became a line")
+  handles
+}
+
+test "any floats are refused or fitted" (points: [Point; 4], tolerance: F64) {
+  set_time_limit(120s)
+  [start, a, b, end] = points
+  converted = convert(one_curve(start, a, b, end), tolerance) catch _ {
+    sizes = points.flat_map(p => [p.x.abs(), p.y.abs()]) + [1e-300]
+    expect not tolerance.is_finite()
+      or sizes.any(size => not (size <= 1e300 and tolerance >= size * 6e-14))
+
+    return
+  }
+
+  expect sampled_error(cubic(start, a, b, end), only_handles(converted)) <= tolerance
+}
+
+test "the bound holds at any size and position" (
+  grid: GridCubic,
+  size: i8,
+  shift: GridPoint,
+  fine: u8,
+) {
+  scale = 1.0.ldexp(Int(size) * 7) * 1.1
+  offset = shift.point() * each(0.0, 1e3, 1e8)
+  [start, a, b, end] = arrays.map(grid.cubic().points(), p => (p + offset) * scale)
+  tolerance = 0.001 * 1.05.powi(fine) * scale
+  handles = only_handles(convert(one_curve(start, a, b, end), tolerance))
+  expect sampled_error(cubic(start, a, b, end), handles) <= tolerance
+}
+
+test "a blend of results is close to the blend of originals" (
+  one: GridCubic,
+  other: GridCubic,
+  at: u8,
+) {
+  (p, q, share) = (one.cubic().points(), other.cubic().points(), F64(at) / 255.0)
+  results = convert_all([one_curve(p[0], p[1], p[2], p[3]), one_curve(q[0], q[1], q[2], q[3])], 0.5)
+  (from, to) = (only_handles(results[0]), only_handles(results[1]))
+  blend = List.filled_by(4, i => p[i].mix(q[i], share))
+  handles = List.filled_by(from.size, i => from[i].mix(to[i], share))
+  expect sampled_error(cubic(blend[0], blend[1], blend[2], blend[3]), handles) <= 0.5
 }

@@ -1,0 +1,55 @@
+import ./outline { point }
+
+const dot = point(1, 1)
+
+// Returns two variants, in which the second has a point of our choosing at one of eight positions.
+fn with_point(position: Int, chosen: Point) -> List<Outline> {
+  [dot, chosen].map(odd => {
+    p = List.filled_by(8, i => if i == position { odd } else { dot })
+    segments: List<Segment> = [
+      :line(p[1]),
+      :quadratic([p[2], p[3]], p[4]),
+      :cubic(p[5], p[6], p[7]),
+    ]
+    Outline { contours: [Contour { start: dot, segments: [] }, Contour { start: p[0], segments }] }
+  })
+}
+
+test "a tolerance has to be a finite number above 0" {
+  tolerance = each(0.0, -0.0, -1.0, F64.nan(), F64.infinity())
+  expect first_problem([], tolerance) is some(:bad_tolerance(_))
+}
+
+test "a coordinate that's out of range is named, wherever it is" {
+  position = each(0..8)
+  bad = each(F64.nan(), F64.infinity(), -F64.infinity(), 1.1e300, -1.1e300)
+  place = Place { variant: 1, contour: 1, segment: [0, 0, 1, 1, 1, 2, 2, 2][position] }
+  variants = with_point(position, each(point(bad, 0), point(0, bad)))
+  expect first_problem(variants, 1.0) == :bad_coordinate(place)
+}
+
+test "the largest coordinates are accepted" {
+  expect first_problem(with_point(each(0..8), point(1e300, -1e300)), 1e290) is none
+}
+
+test "a tolerance that's lost in a curve's rounding is refused, with one that will do" {
+  variants = with_point(each(4..8), point(0, 1024))
+  finest = 1.0.ldexp(-34)
+  place = Place { variant: 1, contour: 1, segment: 2 }
+  expect first_problem(variants, finest * 0.99) == :tolerance_too_fine(place, finest)
+  expect first_problem(variants, finest) is none
+}
+
+test "lines and quadratics don't limit the tolerance, since they're kept as they are" {
+  expect first_problem(with_point(each(0..4), point(1e300, 0)), 1e-9) is none
+}
+
+test "the messages say what's wrong, and where" {
+  place = Place { variant: 1, contour: 2, segment: 3 }
+  expect "{Problem.bad_tolerance(-1.0)}" == "the tolerance has to be finite and above 0, but is -1"
+  expect "{Problem.bad_coordinate(place)}"
+    == "variant 1, contour 2, segment 3 has a coordinate that isn't between -1e300 and 1e300"
+  expect "{Problem.tolerance_too_fine(place, 0.5)}"
+    == "variant 1, contour 2, segment 3 needs a tolerance of at least 0.5, since floats round at "
+      + "that scale"
+}
