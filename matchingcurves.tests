@@ -1,4 +1,3 @@
-import arrays
 import ./helpers { GridCubic, GridPoint, cubic, direction_error, sampled_error }
 
 // A quarter of a disk.
@@ -152,7 +151,8 @@ test "the bound holds at any size and position" (
 ) {
   scale = 1.0.ldexp(Int(size) * 7) * 1.1
   offset = shift.point() * each(0.0, 1e3, 1e8)
-  [start, a, b, end] = arrays.map(grid.cubic().points(), p => (p + offset) * scale)
+  p = grid.cubic().points().map(corner => (corner + offset) * scale)
+  (start, a, b, end) = (p[0], p[1], p[2], p[3])
   tolerance = 0.001 * 1.05.powi(fine) * scale
   handles = only_handles(convert(one_curve(start, a, b, end), tolerance))
   expect sampled_error(cubic(start, a, b, end), handles) <= tolerance
