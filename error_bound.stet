@@ -21,6 +21,9 @@ pub fn stays_within(a: Cubic, b: Cubic, limit: F64) -> Bool {
 }
 
 fn stays_in_unit_disk(curve: Cubic, halvings_left: Size) -> Bool {
+  claim terminates
+  decreases halvings_left
+
   if not (is_in_unit_disk(curve.start) and is_in_unit_disk(curve.end)) { return false }
 
   // A curve never leaves the convex hull of its control points.
@@ -28,6 +31,8 @@ fn stays_in_unit_disk(curve: Cubic, halvings_left: Size) -> Bool {
   if halvings_left == 0 { return false }
 
   (first, second) = curve.halves()
+
+  // allow(deep-input): it goes no deeper than max_halvings.
   stays_in_unit_disk(first, halvings_left - 1) and stays_in_unit_disk(second, halvings_left - 1)
 }
 
