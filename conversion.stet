@@ -1,10 +1,17 @@
 // Converts variants in which `first_problem` has found nothing wrong.
+import ./correspondence { all_correspond }
 import ./cubic { Cubic }
 import ./fit { Count, Fit }
 import ./outline { Contour, Outline, QuadraticContour, QuadraticOutline, QuadraticSegment }
 import ./piece_count { smallest_count }
+import ./promises { can_blend, keeps_outline }
 
 pub fn convert(variants: [Outline], tolerance: F64) -> List<QuadraticOutline> {
+  proved require all_correspond(variants)
+  claim result.size == variants.size
+  claim every v in 0..variants.size { keeps_outline(variants[v], result[v]) }
+  claim every v in 0..variants.size { can_blend(result[0], result[v]) }
+
   first = variants.first() else return []
 
   // The counts are chosen once for all the variants, by contour and then by segment.

@@ -51,6 +51,8 @@ pub fn Fit.new(curve: Cubic, tolerance: F64) -> Fit {
 }
 
 pub fn Fit.handles(self, count: Count) -> Handles {
+  claim result.size == count
+
   List.filled_by(count, index => @handle(count, index))
 }
 

@@ -7,6 +7,7 @@ import ./conversion
 import ./correspondence
 import ./outline
 import ./problems
+import ./promises { can_blend, keeps_outline }
 
 pub type Point = outline.Point
 pub type Handles = outline.Handles
@@ -28,12 +29,23 @@ pub fn point(x: F64, y: F64) -> Point { outline.point(x, y) }
 // one quadratic segment, with the same number of handles in every variant. Other segments are kept
 // as they are. The tolerance is a distance, in the same units as the points.
 pub fn convert_all(variants: [Outline], tolerance: F64) -> List<QuadraticOutline> fails Problem {
+  claim if succeeds { result.size == variants.size }
+  claim if succeeds {
+    every v in 0..variants.size { keeps_outline(variants[v], result[v]) }
+  }
+
+  claim if succeeds {
+    every v in 0..variants.size { can_blend(result[0], result[v]) }
+  }
+
   if problems.first_problem(variants, tolerance) is some(problem) { fail problem }
   conversion.convert(variants, tolerance)
 }
 
 // Converts an outline that has no other variants.
 pub fn convert(shape: Outline, tolerance: F64) -> QuadraticOutline fails Problem {
+  claim if succeeds { keeps_outline(shape, result) }
+
   convert_all([shape], tolerance)[0]
 }
 
