@@ -3,32 +3,44 @@ import ./correspondence { all_correspond }
 import ./cubic { Cubic }
 import ./fit { Count, Fit }
 import ./outline { Contour, Outline, QuadraticContour, QuadraticOutline, QuadraticSegment }
-import ./piece_count { smallest_count }
-import ./promises { can_blend, keeps_outline }
+import ./piece_count { passes, smallest_count }
+import ./promises {
+  can_blend, curve_at, has_fewest_pieces, is_too_few, keeps_outline, passes_bound,
+}
 
 pub fn convert(variants: [Outline], tolerance: F64) -> List<QuadraticOutline> {
   proved require all_correspond(variants)
   claim result.size == variants.size
   claim every v in 0..variants.size { keeps_outline(variants[v], result[v]) }
   claim every v in 0..variants.size { can_blend(result[0], result[v]) }
+  claim every v in 0..variants.size { passes_bound(variants[v], result[v], tolerance) }
+  claim every v in 0..variants.size { has_fewest_pieces(variants, result[v], tolerance) }
 
   first = variants.first() else return []
 
   // The counts are chosen once for all the variants, by contour and then by segment.
   counts = List.filled_by(first.contours.size, contour => {
     List.filled_by(first.contours[contour].segments.size, segment => {
-      smallest_count(fits_at(variants, contour, segment, tolerance))
+      shared_count(variants, contour, segment, tolerance)
     })
   })
 
   variants.map(variant => convert_outline(variant, counts, tolerance))
 }
 
-// Returns each variant's curve at one place, or nothing if the segment there isn't a cubic.
-fn fits_at(variants: [Outline], contour: Size, segment: Size, tolerance: F64) -> List<Fit> {
-  variants.filter_map(variant => {
+// Returns the count for the curves at one place. If they aren't cubics, it's 1 and goes unused.
+fn shared_count(variants: [Outline], contour: Size, segment: Size, tolerance: F64) -> Count {
+  claim every variant in variants {
+    if curve_at(variant, contour, segment) is some(curve) { passes(Fit(curve, tolerance), result) }
+  }
+
+  claim every fewer in 1..result { is_too_few(fewer, variants, contour, segment, tolerance) }
+
+  fits = variants.filter_map(variant => {
     Fit(try Cubic.of_segment(variant.contours[contour], segment), tolerance)
   })
+
+  smallest_count(fits)
 }
 
 fn convert_outline(outline: Outline, counts: [List<Count>], tolerance: F64) -> QuadraticOutline {

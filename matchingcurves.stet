@@ -7,7 +7,7 @@ import ./conversion
 import ./correspondence
 import ./outline
 import ./problems
-import ./promises { can_blend, keeps_outline }
+import ./promises { can_blend, has_fewest_pieces, keeps_outline, passes_bound }
 
 pub type Point = outline.Point
 pub type Handles = outline.Handles
@@ -31,11 +31,12 @@ pub fn point(x: F64, y: F64) -> Point { outline.point(x, y) }
 pub fn convert_all(variants: [Outline], tolerance: F64) -> List<QuadraticOutline> fails Problem {
   claim if succeeds { result.size == variants.size }
   claim if succeeds {
-    every v in 0..variants.size { keeps_outline(variants[v], result[v]) }
-  }
-
-  claim if succeeds {
-    every v in 0..variants.size { can_blend(result[0], result[v]) }
+    every v in 0..variants.size {
+      keeps_outline(variants[v], result[v])
+        and can_blend(result[0], result[v])
+        and passes_bound(variants[v], result[v], tolerance)
+        and has_fewest_pieces(variants, result[v], tolerance)
+    }
   }
 
   if problems.first_problem(variants, tolerance) is some(problem) { fail problem }
@@ -44,7 +45,11 @@ pub fn convert_all(variants: [Outline], tolerance: F64) -> List<QuadraticOutline
 
 // Converts an outline that has no other variants.
 pub fn convert(shape: Outline, tolerance: F64) -> QuadraticOutline fails Problem {
-  claim if succeeds { keeps_outline(shape, result) }
+  claim if succeeds {
+    keeps_outline(shape, result) and passes_bound(shape, result, tolerance)
+  }
+
+  claim if succeeds { has_fewest_pieces([shape], result, tolerance) }
 
   convert_all([shape], tolerance)[0]
 }
