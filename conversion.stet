@@ -3,9 +3,10 @@ import ./correspondence { all_correspond }
 import ./cubic { Cubic }
 import ./fit { Count, Fit }
 import ./outline { Contour, Outline, QuadraticContour, QuadraticOutline, QuadraticSegment }
-import ./piece_count { passes, smallest_count }
+import ./piece_count { smallest_count }
 import ./promises {
-  can_blend, curve_at, has_fewest_pieces, is_too_few, keeps_outline, passes_bound,
+  can_blend, curve_at, curve_in, has_fewest_pieces, is_enough, is_fitted, is_too_few, keeps_contour,
+  keeps_outline, keeps_segment, passes_bound,
 }
 
 pub fn convert(variants: [Outline], tolerance: F64) -> List<QuadraticOutline> {
@@ -25,13 +26,25 @@ pub fn convert(variants: [Outline], tolerance: F64) -> List<QuadraticOutline> {
     })
   })
 
+  prove every c in 0..counts.size {
+    counts[c].size == first.contours[c].segments.size and every s in 0..counts[c].size {
+      (every v in 0..variants.size {
+        if curve_at(variants[v], c, s) is some(curve) { is_enough(counts[c][s], curve, tolerance) }
+      }) and every fewer in 1..counts[c][s] { is_too_few(fewer, variants, c, s, tolerance) }
+    }
+  }
+
   variants.map(variant => convert_outline(variant, counts, tolerance))
 }
 
 // Returns the count for the curves at one place. If they aren't cubics, it's 1 and goes unused.
 fn shared_count(variants: [Outline], contour: Size, segment: Size, tolerance: F64) -> Count {
+  proved require every variant in variants {
+    contour < variant.contours.size and segment < variant.contours[contour].segments.size
+  }
+
   claim every variant in variants {
-    if curve_at(variant, contour, segment) is some(curve) { passes(Fit(curve, tolerance), result) }
+    if curve_at(variant, contour, segment) is some(curve) { is_enough(result, curve, tolerance) }
   }
 
   claim every fewer in 1..result { is_too_few(fewer, variants, contour, segment, tolerance) }
@@ -44,6 +57,13 @@ fn shared_count(variants: [Outline], contour: Size, segment: Size, tolerance: F6
 }
 
 fn convert_outline(outline: Outline, counts: [List<Count>], tolerance: F64) -> QuadraticOutline {
+  proved require counts.size == outline.contours.size
+  proved require every c, contour in outline.contours { counts[c].size == contour.segments.size }
+  claim keeps_outline(outline, result)
+  claim every c, contour in outline.contours {
+    follows_counts(contour, counts[c], result.contours[c], tolerance)
+  }
+
   QuadraticOutline {
     contours: List.filled_by(outline.contours.size, index => {
       convert_contour(outline.contours[index], counts[index], tolerance)
@@ -52,6 +72,9 @@ fn convert_outline(outline: Outline, counts: [List<Count>], tolerance: F64) -> Q
 }
 
 fn convert_contour(contour: Contour, counts: [Count], tolerance: F64) -> QuadraticContour {
+  proved require counts.size == contour.segments.size
+  claim keeps_contour(contour, result) and follows_counts(contour, counts, result, tolerance)
+
   QuadraticContour {
     start: contour.start,
     segments: List.filled_by(contour.segments.size, index => {
@@ -67,6 +90,10 @@ fn convert_segment(
   count: Count,
   tolerance: F64,
 ) -> QuadraticSegment {
+  require index < contour.segments.size
+  claim keeps_segment(contour.segments[index], result)
+  claim if curve_in(contour, index) is some(curve) { is_split(curve, count, result, tolerance) }
+
   match contour.segments[index] {
     :line(end) => :line(end)
     :quadratic(handles, end) => :quadratic(handles, end)
@@ -74,5 +101,22 @@ fn convert_segment(
       curve = Cubic { start: contour.start_of(index), first_handle, second_handle, end }
       :quadratic(Fit(curve, tolerance).handles(count), end)
     }
+  }
+}
+
+spec fn is_split(curve: Cubic, count: Count, segment: QuadraticSegment, tolerance: F64) -> Bool {
+  segment is :quadratic(handles, _)
+    and handles.size == count
+    and is_fitted(handles, curve, tolerance)
+}
+
+spec fn follows_counts(
+  before: Contour,
+  counts: [Count],
+  after: QuadraticContour,
+  tolerance: F64,
+) -> Bool {
+  counts.size == after.segments.size and every s, segment in after.segments {
+    if curve_in(before, s) is some(curve) { is_split(curve, counts[s], segment, tolerance) }
   }
 }

@@ -5,6 +5,8 @@ pub data Cubic { start: Point, first_handle: Point, second_handle: Point, end: P
 
 // Returns one of a contour's segments, if it's a cubic.
 pub fn Cubic.of_segment(contour: Contour, index: Size) -> Cubic? {
+  require index < contour.segments.size
+
   :cubic(first_handle, second_handle, end) = contour.segments[index] else return none
   Cubic { start: contour.start_of(index), first_handle, second_handle, end }
 }

@@ -58,6 +58,8 @@ pub fn Fit.handles(self, count: Count) -> Handles {
 
 // Whether one of the pieces that `handles` describes is within the tolerance all along its length.
 pub fn Fit.piece_passes(self, count: Count, index: Size) -> Bool {
+  require index < count
+
   handle = @handle(count, index)
   if count == 1 and not @keeps_both_directions(handle) { return false }
 

@@ -3,11 +3,15 @@
 
 pub module
 
+must only panic explicitly
+
 import ./conversion
-import ./correspondence
+import ./correspondence { all_correspond, is_first_mismatch }
 import ./outline
 import ./problems
-import ./promises { can_blend, has_fewest_pieces, keeps_outline, passes_bound }
+import ./promises {
+  can_blend, has_fewest_pieces, is_usable, keeps_outline, passes_bound, suits_floats,
+}
 
 pub type Point = outline.Point
 pub type Handles = outline.Handles
@@ -29,6 +33,14 @@ pub fn point(x: F64, y: F64) -> Point { outline.point(x, y) }
 // one quadratic segment, with the same number of handles in every variant. Other segments are kept
 // as they are. The tolerance is a distance, in the same units as the points.
 pub fn convert_all(variants: [Outline], tolerance: F64) -> List<QuadraticOutline> fails Problem {
+  claim succeeds
+    == (is_usable(tolerance)
+      and all_correspond(variants)
+      and every variant in variants { suits_floats(variant, tolerance) })
+  claim if is_usable(tolerance) and not all_correspond(variants) {
+    fails :mismatch(named) and is_first_mismatch(named, variants)
+  }
+
   claim if succeeds { result.size == variants.size }
   claim if succeeds {
     every v in 0..variants.size {
@@ -45,6 +57,7 @@ pub fn convert_all(variants: [Outline], tolerance: F64) -> List<QuadraticOutline
 
 // Converts an outline that has no other variants.
 pub fn convert(shape: Outline, tolerance: F64) -> QuadraticOutline fails Problem {
+  claim succeeds == (is_usable(tolerance) and suits_floats(shape, tolerance))
   claim if succeeds {
     keeps_outline(shape, result) and passes_bound(shape, result, tolerance)
   }

@@ -35,6 +35,8 @@ pub fn Segment.end(self) -> Point {
 
 // Returns the point at which one of the contour's segments starts.
 pub fn Contour.start_of(self, index: Size) -> Point {
+  require index < @segments.size
+
   if index == 0 { @start } else { @segments[index - 1].end() }
 }
 

@@ -1,8 +1,9 @@
 // The reasons for refusing a conversion.
-import ./correspondence { Mismatch, first_mismatch }
+import ./correspondence { Mismatch, all_correspond, first_mismatch }
 import ./cubic { Cubic }
 import ./fit { finest_tolerance }
 import ./outline { Contour, Outline, Point, Segment }
+import ./promises { contour_suits_floats, is_usable, suits_floats }
 
 // This leaves room for the sums and differences of points, which would overflow near 1e308.
 const max_coordinate = 1e300
@@ -18,6 +19,11 @@ pub type Problem =
 
 // Returns what's wrong with a request, if anything is.
 pub fn first_problem(variants: [Outline], tolerance: F64) -> Problem? {
+  claim (result is none)
+    == (is_usable(tolerance)
+      and all_correspond(variants)
+      and every variant in variants { suits_floats(variant, tolerance) })
+
   if not (tolerance.is_finite() and tolerance > 0.0) { return :bad_tolerance(tolerance) }
   if first_mismatch(variants) is some(mismatch) { return :mismatch(mismatch) }
   for v, variant in variants {
@@ -30,6 +36,8 @@ pub fn first_problem(variants: [Outline], tolerance: F64) -> Problem? {
 }
 
 fn contour_problem(contour: Contour, variant: Size, index: Size, tolerance: F64) -> Problem? {
+  claim (result is none) == contour_suits_floats(contour, tolerance)
+
   if not is_in_range(contour.start) {
     return :bad_coordinate(Place { variant, contour: index, segment: 0 })
   }

@@ -1,8 +1,36 @@
 // What a conversion promises, in the terms that its claims use. None of this is compiled.
 import ./cubic { Cubic }
-import ./fit { Count, Fit }
-import ./outline { Contour, Outline, QuadraticContour, QuadraticOutline, QuadraticSegment, Segment }
+import ./fit { Count, Fit, finest_tolerance }
+import ./outline {
+  Contour, Handles, Outline, Point, QuadraticContour, QuadraticOutline, QuadraticSegment, Segment,
+}
 import ./piece_count { passes }
+
+pub spec fn is_usable(tolerance: F64) -> Bool { 0.0 < tolerance < F64.infinity() }
+
+// Every point is in range, and no cubic is so large that the tolerance is lost in its rounding.
+pub spec fn suits_floats(outline: Outline, tolerance: F64) -> Bool {
+  every contour in outline.contours { contour_suits_floats(contour, tolerance) }
+}
+
+pub spec fn contour_suits_floats(contour: Contour, tolerance: F64) -> Bool {
+  is_modest(contour.start) and every s, segment in contour.segments {
+    has_modest_points(segment)
+      and if curve_in(contour, s) is some(curve) { not (tolerance < finest_tolerance(curve)) }
+  }
+}
+
+spec fn has_modest_points(segment: Segment) -> Bool {
+  match segment {
+    :line(end) => is_modest(end)
+    :quadratic(handles, end) => is_modest(end) and every handle in handles { is_modest(handle) }
+    :cubic(first, second, end) => is_modest(first) and is_modest(second) and is_modest(end)
+  }
+}
+
+spec fn is_modest(point: Point) -> Bool {
+  -1e300 <= point.x <= 1e300 and -1e300 <= point.y <= 1e300
+}
 
 // Nothing is added, dropped or moved, and only cubics are replaced.
 pub spec fn keeps_outline(before: Outline, after: QuadraticOutline) -> Bool {
@@ -50,8 +78,8 @@ pub spec fn passes_bound(before: Outline, after: QuadraticOutline, tolerance: F6
     every s in 0..before.contours[c].segments.size {
       if curve_at(before, c, s) is some(curve) {
         segment_at(after, c, s) is some(:quadratic(handles, _))
-          and identical(handles, Fit(curve, tolerance).handles(handles.size))
-          and passes(Fit(curve, tolerance), handles.size)
+          and is_fitted(handles, curve, tolerance)
+          and is_enough(handles.size, curve, tolerance)
       }
     }
   }
@@ -82,13 +110,26 @@ pub spec fn is_too_few(
   tolerance: F64,
 ) -> Bool {
   any variant in variants {
-    curve_at(variant, c, s) is some(curve) and not passes(Fit(curve, tolerance), count)
+    curve_at(variant, c, s) is some(curve) and not is_enough(count, curve, tolerance)
   }
 }
 
-// Returns the cubic at a place, which starts where the segment before it ends.
+pub spec fn is_enough(count: Count, curve: Cubic, tolerance: F64) -> Bool {
+  opaque
+  passes(Fit(curve, tolerance), count)
+}
+
+pub spec fn is_fitted(handles: Handles, curve: Cubic, tolerance: F64) -> Bool {
+  opaque
+  identical(handles, Fit(curve, tolerance).handles(handles.size))
+}
+
 pub spec fn curve_at(outline: Outline, c: Size, s: Size) -> Cubic? {
-  contour = try outline.contours.get(c)
+  curve_in(try outline.contours.get(c), s)
+}
+
+// Returns the cubic at a position, which starts where the segment before it ends.
+pub spec fn curve_in(contour: Contour, s: Size) -> Cubic? {
   :cubic(first_handle, second_handle, end) = try contour.segments.get(s) else return none
   start = match contour.segments.get(s - 1) {
     none => contour.start
