@@ -5,7 +5,7 @@
 // by itself, so a count can be turned down after a look at one piece, with nothing allocated.
 import ./cubic { Cubic, direction, magnitude }
 import ./error_bound { stays_within }
-import ./outline { Handles, Point, joint }
+import ./outline { Handles, Point, joint, pieces }
 
 pub type Count = Size where it >= 1
 
@@ -59,6 +59,17 @@ pub fn Fit.handles(self, count: Count) -> Handles {
 // Whether one of the pieces that `handles` describes is within the tolerance all along its length.
 pub fn Fit.piece_passes(self, count: Count, index: Size) -> Bool {
   require index < count
+
+  // What's measured is the very piece that a user gets by putting the joints back.
+  spec drawn = pieces(@handles(count), @curve.end)
+  spec from = if index == 0 { @curve.start } else { drawn[index - 1].end }
+  claim if result {
+    stays_within(
+      Cubic.of_quadratic(from, drawn[index].handle, drawn[index].end),
+      @part(count, index),
+      @error_limit,
+    )
+  }
 
   handle = @handle(count, index)
   if count == 1 and not @keeps_both_directions(handle) { return false }
