@@ -26,6 +26,7 @@ pub fn convert(variants: [Outline], tolerance: F64) -> List<QuadraticOutline> {
     })
   })
 
+  // Each count is enough for every variant, and no smaller one is.
   prove every c in 0..counts.size {
     counts[c].size == first.contours[c].segments.size and every s in 0..counts[c].size {
       (every v in 0..variants.size {
@@ -52,6 +53,13 @@ fn shared_count(variants: [Outline], contour: Size, segment: Size, tolerance: F6
   fits = variants.filter_map(variant => {
     Fit(try Cubic.of_segment(variant.contours[contour], segment), tolerance)
   })
+
+  // This step makes the proof quicker and steadier.
+  prove every fit in fits {
+    any variant in variants {
+      curve_at(variant, contour, segment) is some(curve) and identical(fit, Fit(curve, tolerance))
+    }
+  }
 
   smallest_count(fits)
 }

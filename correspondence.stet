@@ -129,11 +129,8 @@ proof fn same_kinds_correspond(a: Outline, b: Outline) {
 
   claim outlines_correspond(a, b)
 
-  fewer = min(a.contours.size, b.contours.size)
-  prove kind_at(a, fewer, 0) == kind_at(b, fewer, 0)
   prove every c in 0..a.contours.size { contours_correspond(a.contours[c], b.contours[c]) } by {
     shorter = min(segment_count(a, c), segment_count(b, c))
     prove kind_at(a, c, shorter) == kind_at(b, c, shorter)
-    prove every s in 0..shorter { kind_at(a, c, s) == kind_at(b, c, s) }
   }
 }
