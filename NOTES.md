@@ -13,3 +13,13 @@
 4. A converted curve leaves and arrives in the directions that mine did, so smooth joins stay smooth.
 5. No curve gets more pieces than it takes for all its variants to pass the error bound.
 6. If my variants don't correspond, they're refused, and I'm told the first contour and segment that differ.
+
+## Other rules
+- If a cubic's handle lies on its endpoint, the direction there is toward the next control point that doesn't. A new handle is never put on an endpoint, unless the whole curve is one point or rounding leaves no room. One that would fall very near is moved out along the tangent, by at most an eighth of the tolerance.
+- A cubic never becomes a line, even if it's straight in every variant.
+- A cubic whose tangents don't meet ahead of both ends, such as an S, takes at least two pieces at any tolerance.
+- Variants correspond only if the same contours are closed, and their quadratic segments have the same numbers of handles. A contour's points aren't rotated or reversed to find a match.
+- If a contour ends early, or is closed in only some variants, the segment that's named is the one just past its last. For a missing contour, it's segment 0.
+- A closing line is neither added nor removed, so a variant that spells one out doesn't correspond to one that leaves it implied.
+- An empty list of variants gives an empty list. Outlines without contours, and contours without segments, are kept.
+- Of several problems, a bad tolerance is reported first, then a mismatch, and then the first segment with a bad coordinate or too fine a tolerance, by variant and then by contour.
