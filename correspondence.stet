@@ -46,6 +46,18 @@ fn segment_count(outline: Outline, contour: Size) -> Size {
 }
 
 fn kind_at(outline: Outline, contour_index: Size, segment_index: Size) -> Kind {
+  // A mismatch's place is defined by this function, so it has to look at the place that it's given.
+  spec here = outline.contours[contour_index]
+  claim (result is :no_contour) == (contour_index >= outline.contours.size)
+  claim match result {
+    :line => here.segments.get(segment_index) is some(:line(_))
+    :quadratic(n) => here.segments.get(segment_index) is some(:quadratic(all, _)) and all.size == n
+    :cubic => here.segments.get(segment_index) is some(:cubic(_, _, _))
+    :open_ending => segment_index >= here.segments.size and not here.is_closed
+    :closed_ending => segment_index >= here.segments.size and here.is_closed
+    :no_contour => true
+  }
+
   contour = outline.contours.get(contour_index) else return :no_contour
   if contour.segments.get(segment_index) is some(segment) { return kind_of(segment) }
   if contour.is_closed { :closed_ending } else { :open_ending }
