@@ -10,7 +10,7 @@ import ./correspondence { all_correspond, is_first_mismatch }
 import ./outline
 import ./problems
 import ./promises {
-  can_blend, has_fewest_pieces, is_usable, keeps_outline, passes_bound, suits_floats,
+  can_blend, has_fewest_pieces, is_usable, keeps_outline, passes_bound, piece_end, suits_floats,
 }
 
 pub type Point = outline.Point
@@ -68,4 +68,11 @@ pub fn convert(shape: Outline, tolerance: F64) -> QuadraticOutline fails Problem
 }
 
 // Puts a quadratic segment's implied joints back, for a format such as SVG that needs every one.
-pub fn pieces(handles: Handles, end: Point) -> List<Piece> { outline.pieces(handles, end) }
+pub fn pieces(handles: Handles, end: Point) -> List<Piece> {
+  claim result.size == handles.size
+  claim every i, piece in result {
+    identical(piece.handle, handles[i]) and identical(piece.end, piece_end(handles, i, end))
+  }
+
+  outline.pieces(handles, end)
+}

@@ -28,6 +28,14 @@ test "a cubic becomes one segment, with its inner joints left out" {
     == [QuadraticContour { start: point(0, 0), segments, is_closed: true }]
 }
 
+test "a segment's joints are put back midway between its handles" {
+  expect pieces([point(0, 2), point(4, 6), point(10, 6)], point(10, 0)) == [
+    Piece { handle: point(0, 2), end: point(2, 4) },
+    Piece { handle: point(4, 6), end: point(7, 6) },
+    Piece { handle: point(10, 6), end: point(10, 0) },
+  ]
+}
+
 test "variants are all split like the one that needs it most" {
   expect handle_counts(convert(wedge(10.0), 1.0)) == [0, 1]
   expect handle_counts(convert(wedge(1000.0), 1.0)) == [0, 5]

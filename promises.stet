@@ -124,6 +124,11 @@ pub spec fn is_fitted(handles: Handles, curve: Cubic, tolerance: F64) -> Bool {
   identical(handles, Fit(curve, tolerance).handles(handles.size))
 }
 
+// A piece ends midway to the next handle, unless it's the last one.
+pub spec fn piece_end(handles: [Point], index: Size, end: Point) -> Point {
+  if index + 1 < handles.size { handles[index] / 2 + handles[index + 1] / 2 } else { end }
+}
+
 pub spec fn curve_at(outline: Outline, c: Size, s: Size) -> Cubic? {
   curve_in(try outline.contours.get(c), s)
 }
