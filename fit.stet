@@ -63,13 +63,13 @@ pub fn Fit.piece_passes(self, count: Count, index: Size) -> Bool {
   // What's measured is the very piece that a user gets by putting the joints back.
   spec drawn = pieces(@handles(count), @curve.end)
   spec from = if index == 0 { @curve.start } else { drawn[index - 1].end }
-  claim if result {
-    stays_within(
-      Cubic.of_quadratic(from, drawn[index].handle, drawn[index].end),
-      @part(count, index),
-      @error_limit,
-    )
-  }
+  spec is_close = stays_within(
+    Cubic.of_quadratic(from, drawn[index].handle, drawn[index].end),
+    @part(count, index),
+    @error_limit,
+  )
+
+  claim result == (is_close and (count > 1 or @keeps_both_directions(drawn[0].handle)))
 
   handle = @handle(count, index)
   if count == 1 and not @keeps_both_directions(handle) { return false }
@@ -115,7 +115,13 @@ fn Fit.single_handle(self) -> Point {
     if @keeps_both_directions(handle) { return handle }
   }
 
+  // A tangent that runs through the other endpoint meets the other tangent right there. Rounding
+  // could put the crossing a hair ahead, and the piece would pass though it's drawn as a line.
   chord = @end.origin - @start.origin
+  hair = rounding * largest_coordinate(@curve)
+  if chord.cross(@start.heading).abs() <= hair { return @end.origin }
+  if chord.cross(@end.heading).abs() <= hair { return @start.origin }
+
   @start.at(chord.cross(@end.heading) / @start.heading.cross(@end.heading))
 }
 

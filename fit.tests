@@ -1,4 +1,6 @@
-import ./helpers { GridCubic, GridPoint, cubic, direction_error, distance, sampled_error }
+import ./helpers {
+  GridCubic, GridPoint, cubic, direction_error, distance, peak_error, sampled_error, tangents_meet,
+}
 import ./outline { point }
 
 type FewPieces = Int where 1 <= it <= 12
@@ -27,6 +29,8 @@ test "one piece can't follow tangents that don't meet, whatever the tolerance" {
     cubic(point(0, 0), point(-5, 10), point(15, 10), point(10, 0)),  // A bulb.
     cubic(point(0, 0), point(10, 10), point(-10, 10), point(0, 0)),  // A loop.
     cubic(point(0, 0), point(1, 3), point(9, 4), point(3, 9)),  // It starts out toward its end.
+    cubic(point(0, 0), point(120, 80), point(120, 0), point(120, 80)),  // So does this.
+    cubic(point(0, 0), point(0, 40), point(0, 0), point(120, 40)),  // It arrives from its start.
   )
 
   expect not Fit(curve, 1e9).all_pass(1)
@@ -73,8 +77,36 @@ test "a count passes if its pieces are close enough" (grid: GridCubic, count: Fe
   if fit.all_pass(count) {
     expect sampled_error(curve, handles) <= tolerance
     expect direction_error(curve, handles) < 1e-9
-  } else if count > 1 {
-    // The samples may just miss the peak.
-    expect sampled_error(curve, handles) > tolerance * 0.999
+  } else if count > 1 or tangents_meet(curve) {
+    expect peak_error(curve, handles) > tolerance * 0.9999
+  }
+}
+
+fn expect_sharp_verdicts(curve: Cubic, count: Count) {
+  // A handle may move with the tolerance, so this homes in on one that equals the error.
+  var critical = 1.0
+  for _ in 0..6 {
+    critical = max(peak_error(curve, Fit(curve, critical).handles(count)), 0.01)
+  }
+
+  for tolerance in [critical * 0.9998, critical * 1.0002] {
+    fit = Fit(curve, tolerance)
+    expect fit.all_pass(count) == (peak_error(curve, fit.handles(count)) <= tolerance)
+  }
+}
+
+test "a count starts to pass just where the tolerance reaches its error" (grid: GridCubic) {
+  (curve, count) = (each(grid.cubic(), grid.cramped()), each(1, 2, 3, 7))
+  if count > 1 or tangents_meet(curve) { expect_sharp_verdicts(curve, count) }
+}
+
+test "every curve on a small grid is one piece if it can be" {
+  spots = List.filled_by(16, i => point(F64(i % 4), F64(i / 4)) * 40.0)
+  for start in [spots[0], spots[1], spots[5]] {  // The other starts mirror these.
+    for i in 0..16 * 16 * 16 {
+      curve = cubic(start, spots[i % 16], spots[i / 16 % 16], spots[i / 256])
+      expect Fit(curve, 1e6).all_pass(1) == tangents_meet(curve)
+      if tangents_meet(curve) { expect_sharp_verdicts(curve, 1) }
+    }
   }
 }

@@ -12,6 +12,12 @@ pub fn GridPoint.point(self) -> Point { point(F64(@x), F64(@y)) }
 
 pub fn GridCubic.cubic(self) -> Cubic { cubic(@a.point(), @b.point(), @c.point(), @d.point()) }
 
+// Moves the curve onto a grid of 4 by 4, where most curves have a special case of some kind.
+pub fn GridCubic.cramped(self) -> Cubic {
+  p = [@a, @b, @c, @d].map(at => point(F64(Int(at.x).floor_mod(4)), F64(Int(at.y).floor_mod(4))))
+  cubic(p[0] * 40.0, p[1] * 40.0, p[2] * 40.0, p[3] * 40.0)
+}
+
 pub fn cubic(start: Point, first_handle: Point, second_handle: Point, end: Point) -> Cubic {
   Cubic { start, first_handle, second_handle, end }
 }
@@ -32,8 +38,7 @@ pub fn quadratic_at(start: Point, handle: Point, end: Point, t: F64) -> Point {
 pub fn distance(a: Point, b: Point) -> F64 { (a.x - b.x).hypot(a.y - b.y) }
 
 // Returns the largest distance that sampling finds between a cubic and the pieces that replace it.
-pub fn sampled_error(curve: Cubic, handles: [Point]) -> F64 {
-  samples = 64
+pub fn sampled_error(curve: Cubic, handles: [Point], samples: Size = 64) -> F64 {
   last = handles.size - 1
   var worst = 0.0
   for i, handle in handles {
@@ -51,6 +56,27 @@ pub fn sampled_error(curve: Cubic, handles: [Point]) -> F64 {
   worst
 }
 
+// Returns the largest distance itself, or at most 0.01% less.
+pub fn peak_error(curve: Cubic, handles: [Point]) -> F64 { sampled_error(curve, handles, 512) }
+
+// Whether some point lies ahead on both tangents, as a lone handle has to. It's exact on the grid.
+pub fn tangents_meet(curve: Cubic) -> Bool {
+  Cubic { start, first_handle, second_handle, end } = curve
+  leaving = tangent(start, [first_handle, second_handle, end]) else return true
+  returning = tangent(end, [second_handle, first_handle, start]) else return true
+  (chord, spread) = (end - start, leaving.cross(returning))
+  if spread == 0.0 {
+    chord.cross(leaving) == 0.0 and (leaving.dot(returning) > 0.0 or chord.dot(leaving) > 0.0)
+  } else {
+    chord.cross(returning) / spread > 0.0 and chord.cross(leaving) / spread > 0.0
+  }
+}
+
+// Returns the offset from an endpoint to the first control point that isn't on it.
+fn tangent(endpoint: Point, others: [Point]) -> Point? {
+  (try others.first_where(other => other != endpoint)) - endpoint
+}
+
 // Returns the larger of the angles, in radians, by which the two end directions were changed.
 pub fn direction_error(curve: Cubic, handles: [Point]) -> F64 {
   Cubic { start, first_handle, second_handle, end } = curve
@@ -61,9 +87,9 @@ pub fn direction_error(curve: Cubic, handles: [Point]) -> F64 {
 }
 
 fn turn(endpoint: Point, others: [Point], handle: Point) -> F64 {
-  toward = others.first_where(other => other != endpoint) else return 0.0
+  toward = tangent(endpoint, others) else return 0.0
   expect handle != endpoint
-  angle = (bearing(toward - endpoint) - bearing(handle - endpoint)).abs()
+  angle = (bearing(toward) - bearing(handle - endpoint)).abs()
   min(angle, tau - angle)
 }
 

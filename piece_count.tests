@@ -1,6 +1,6 @@
 import ./cubic as geometry { Cubic }
 import ./fit { finest_tolerance }
-import ./helpers { GridCubic, cubic, direction_error, sampled_error }
+import ./helpers { GridCubic, cubic, direction_error, peak_error, sampled_error, tangents_meet }
 import ./outline { point }
 
 fn count_for(curves: [Cubic], tolerance: F64) -> Count {
@@ -33,6 +33,11 @@ test "one piece fewer would be too far off" (a: GridCubic, others: [GridCubic; 2
     handles = Fit(curve, tolerance).handles(count)
     expect sampled_error(curve, handles) <= tolerance
     expect direction_error(curve, handles) < 1e-9
+  }
+
+  if count > 1 and curves.all(curve => tangents_meet(curve)) {
+    errors = curves.map(curve => peak_error(curve, Fit(curve, tolerance).handles(1)))
+    expect errors.any(error => error > tolerance * 0.9999)
   }
 
   for fewer in 2..count {
