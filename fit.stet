@@ -6,6 +6,7 @@
 import ./cubic { Cubic, direction, magnitude }
 import ./error_bound { stays_within }
 import ./outline { Handles, Point, joint, pieces }
+import ./textbook { fits_in_box, size_of }
 
 pub type Count = Size where it >= 1
 
@@ -17,6 +18,8 @@ pub fn finest_tolerance(curve: Cubic) -> F64 { 4.0 * rounding * largest_coordina
 
 // Floats are evenly spaced below the smallest normal one, so smaller coordinates round as it does.
 fn largest_coordinate(curve: Cubic) -> F64 {
+  claim identical(result, size_of(curve))
+
   var largest = F64.smallest_normal()
   for point in curve.points() { largest = max(largest, magnitude(point)) }
   largest
@@ -37,6 +40,13 @@ pub type Fit {
 type Tangent { origin: Point, heading: Point, handle_length: F64 }
 
 pub fn Fit.new(curve: Cubic, tolerance: F64) -> Fit {
+  // The limit leaves room for rounding inside the tolerance, and gives up no more than that.
+  spec share = 64.0 * F64.epsilon()
+  claim identical(result.error_limit, tolerance - share * tolerance - share * size_of(curve))
+  claim if 0.0 < tolerance < F64.infinity() and fits_in_box(curve, 1e300) {
+    result.error_limit <= tolerance
+  }
+
   var extent = 0.0
   for point in curve.points() { extent = max(extent, magnitude(point - curve.start)) }
 

@@ -110,3 +110,22 @@ test "every curve on a small grid is one piece if it can be" {
     }
   }
 }
+
+test "rounding never takes a passing count beyond the tolerance" (grid: GridCubic) {
+  // Floats are 1/4096 apart out here. Moving the handles back is exact, so their error can be
+  // measured near the origin, where the test's own rounding is far smaller.
+  shift = point(1.5e12, -1.3e12)
+  p = grid.cubic().points().map(corner => corner + shift)
+  (far, count) = (cubic(p[0], p[1], p[2], p[3]), each(2, 3, 7))
+
+  // This finds the tightest tolerance at which the count passes.
+  var low = finest_tolerance(far), high = 1e4
+  for _ in 0..50 {
+    middle = (low + high) / 2.0
+    if Fit(far, middle).all_pass(count) { high = middle } else { low = middle }
+  }
+
+  handles = Fit(far, high).handles(count).map(handle => handle - shift)
+  expect Fit(far, high).all_pass(count)
+  expect peak_error(grid.cubic(), handles) <= high
+}

@@ -1,10 +1,11 @@
 // What a conversion promises, in the terms that its claims use. None of this is compiled.
 import ./cubic { Cubic }
-import ./fit { Count, Fit, finest_tolerance }
+import ./fit { Count, Fit }
 import ./outline {
   Contour, Handles, Outline, Point, QuadraticContour, QuadraticOutline, QuadraticSegment, Segment,
 }
 import ./piece_count { passes }
+import ./textbook { size_of }
 
 pub spec fn is_usable(tolerance: F64) -> Bool { 0.0 < tolerance < F64.infinity() }
 
@@ -16,9 +17,12 @@ pub spec fn suits_floats(outline: Outline, tolerance: F64) -> Bool {
 pub spec fn contour_suits_floats(contour: Contour, tolerance: F64) -> Bool {
   is_modest(contour.start) and every s, segment in contour.segments {
     has_modest_points(segment)
-      and if curve_in(contour, s) is some(curve) { not (tolerance < finest_tolerance(curve)) }
+      and if curve_in(contour, s) is some(curve) { not (tolerance < finest_for(curve)) }
   }
 }
+
+// This is about 5.7e-14 of the largest coordinate.
+spec fn finest_for(curve: Cubic) -> F64 { 256.0 * F64.epsilon() * size_of(curve) }
 
 spec fn has_modest_points(segment: Segment) -> Bool {
   match segment {

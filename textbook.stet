@@ -1,0 +1,24 @@
+// The geometry that claims are written in. It shares nothing with the package's own, so that a slip
+// there can't change both. None of this is compiled.
+import ./cubic { Cubic }
+import ./outline { Point }
+
+// Neither coordinate is NaN or beyond `size`.
+pub spec fn is_in_box(point: Point, size: F64) -> Bool {
+  point.x.abs() <= size and point.y.abs() <= size
+}
+
+pub spec fn fits_in_box(curve: Cubic, size: F64) -> Bool {
+  is_in_box(curve.start, size)
+    and is_in_box(curve.first_handle, size)
+    and is_in_box(curve.second_handle, size)
+    and is_in_box(curve.end, size)
+}
+
+// The curve's largest coordinate, or the smallest normal float if that's larger.
+pub spec fn size_of(curve: Cubic) -> F64 {
+  so_far = max(max(F64.smallest_normal(), box_for(curve.start)), box_for(curve.first_handle))
+  max(max(so_far, box_for(curve.second_handle)), box_for(curve.end))
+}
+
+pub spec fn box_for(point: Point) -> F64 { max(point.x.abs(), point.y.abs()) }
