@@ -3,6 +3,17 @@
 import ./cubic { Cubic }
 import ./outline { Point }
 
+pub spec fn on_cubic(curve: Cubic, t: F64) -> Point {
+  s = 1.0 - t
+  curve.start * (s * s * s)
+    + curve.first_handle * (3.0 * s * s * t)
+    + curve.second_handle * (3.0 * s * t * t)
+    + curve.end * (t * t * t)
+}
+
+// The square of the distance between two points, when it's measured in units of `unit`.
+pub spec fn squared_gap(a: Point, b: Point, unit: F64) -> F64 { ((a - b) / unit).length_squared() }
+
 // Neither coordinate is NaN or beyond `size`.
 pub spec fn is_in_box(point: Point, size: F64) -> Bool {
   point.x.abs() <= size and point.y.abs() <= size

@@ -1,0 +1,59 @@
+// Lemmas about points in a disk around the origin. In each, `r` is the square of its radius.
+import ../cubic { Cubic }
+import ../outline { Point }
+import ../textbook { on_cubic, fits_in_box, is_in_box }
+
+// A point that moves a little needs only a slightly larger disk.
+pub proof fn nudge(from: Point, to: Point, r: F64, step: F64) {
+  require 0.5 <= r <= 1.1, 1e-12 <= step <= 1e-3
+  require from.length_squared() <= r, is_in_box(to - from, step)
+  claim to.length_squared() <= r + 10.0 * step
+
+  prove is_in_box(from, 1.1)
+  prove is_in_box(to, 1.2)
+
+  nudge_square(from.x, to.x, step)
+  nudge_square(from.y, to.y, step)
+}
+
+proof fn nudge_square(from: F64, to: F64, step: F64) {
+  require from.abs() <= 1.1, to.abs() <= 1.2, 1e-12 <= step <= 1e-3, (to - from).abs() <= step
+  claim to * to <= from * from + 3.0 * step
+
+  prove (to - from) * (to + from) <= 2.5 * step
+}
+
+// A cubic is in the unit disk if its control points are, by de Casteljau's construction.
+pub proof fn disk_holds_hull(curve: Cubic, t: F64) {
+  require 0.0 <= t <= 1.0
+  require curve.start.length_squared() <= 1.0, curve.first_handle.length_squared() <= 1.0
+  require curve.end.length_squared() <= 1.0, curve.second_handle.length_squared() <= 1.0
+  claim on_cubic(curve, t).length_squared() <= 1.0 + 2e-11
+
+  a = curve.start.mix(curve.first_handle, t)
+  b = curve.first_handle.mix(curve.second_handle, t)
+  c = curve.second_handle.mix(curve.end, t)
+  (before, after) = (a.mix(b, t), b.mix(c, t))
+  prove fits_in_box(curve, 2.0)
+  prove is_in_box(on_cubic(curve, t) - before.mix(after, t), 1e-12)
+  disk_is_convex(curve.start, curve.first_handle, t, 1.0)
+  disk_is_convex(curve.first_handle, curve.second_handle, t, 1.0)
+  disk_is_convex(curve.second_handle, curve.end, t, 1.0)
+  disk_is_convex(a, b, t, 1.0 + 2e-12)
+  disk_is_convex(b, c, t, 1.0 + 2e-12)
+  disk_is_convex(before, after, t, 1.0 + 4e-12)
+  nudge(before.mix(after, t), on_cubic(curve, t), 1.0 + 6e-12, 1e-12)
+}
+
+proof fn disk_is_convex(a: Point, b: Point, t: F64, r: F64) {
+  require 0.0 <= t <= 1.0, 0.5 <= r <= 1.1, a.length_squared() <= r, b.length_squared() <= r
+  claim a.mix(b, t).length_squared() <= r + 1e-12
+
+  // Between two points, the squared length sags below the average of theirs.
+  average = (1.0 - t) * a.length_squared() + t * b.length_squared()
+  sag = t * (1.0 - t) * (a - b).length_squared()
+  prove is_in_box(a, 2.0) and is_in_box(b, 2.0)
+  prove (a.mix(b, t).length_squared() + sag - average).abs() <= 1e-13
+  prove sag >= 0.0
+  prove average <= r + 1e-13
+}
