@@ -4,7 +4,7 @@ import ./outline { Point }
 import ./proofs/disk { disk_holds_hull, nudge }
 import ./textbook { on_cubic, fits_in_box, is_in_box, squared_gap }
 
-part proofs/error_bound
+part proofs/error_bound, proofs/no_false_alarm
 
 // Each halving brings control points four times closer to their curve, so after this many the gap
 // is down to rounding. What's still undecided then is treated as too far.
@@ -17,6 +17,12 @@ pub fn stays_within(a: Cubic, b: Cubic, limit: F64) -> Bool {
   spec is_in_range = 1e-11 <= limit <= 1e10 and fits_in_box(b, 2e6 * limit)
   claim if result and is_in_range { fits_in_box(a, 3e6 * limit) and are_close(a, b, limit) } by {
     scale_back(a, b, limit)
+  }
+
+  claim if is_in_range and fits_in_box(a, 3e6 * limit) and are_well_within(a, b, limit) {
+    result
+  } by {
+    scale_down(a, b, limit)
   }
 
   stays_in_unit_disk(difference(a, b, limit), max_halvings)
@@ -35,9 +41,11 @@ fn difference(a: Cubic, b: Cubic, limit: F64) -> Cubic {
 fn stays_in_unit_disk(curve: Cubic, halvings_left: Size) -> Bool {
   proved require halvings_left <= max_halvings
   claim if result { is_near_unit_disk(curve, halvings_left) }
+  claim if is_bound_to_pass(curve, halvings_left) { result }
   claim terminates
   decreases halvings_left
 
+  proof gets_through_step(curve, halvings_left)
   if not (is_in_unit_disk(curve.start) and is_in_unit_disk(curve.end)) { return false }
 
   // A curve never leaves the convex hull of its control points.
@@ -63,6 +71,16 @@ pub spec fn are_close(a: Cubic, b: Cubic, limit: F64) -> Bool {
   every t: F64 {
     if 0.0 <= t <= 1.0 {
       squared_gap(on_cubic(a, t), on_cubic(b, t), limit) <= 1.000_004
+    }
+  }
+}
+
+// The curves are always closer than `limit`, by at least two millionths of it.
+spec fn are_well_within(a: Cubic, b: Cubic, limit: F64) -> Bool {
+  opaque
+  every t: F64 {
+    if 0.0 <= t <= 1.0 {
+      squared_gap(on_cubic(a, t), on_cubic(b, t), limit) <= 0.999_996
     }
   }
 }

@@ -6,18 +6,18 @@ import ../textbook { on_cubic, fits_in_box, is_in_box }
 // A point that moves a little needs only a slightly larger disk.
 pub proof fn nudge(from: Point, to: Point, r: F64, step: F64) {
   require 0.5 <= r <= 1.1, 1e-12 <= step <= 1e-3
-  require from.length_squared() <= r, is_in_box(to - from, step)
+  require from.length_squared() <= r, is_in_box(to - from, step) or is_in_box(from - to, step)
   claim to.length_squared() <= r + 10.0 * step
 
   prove is_in_box(from, 1.1)
   prove is_in_box(to, 1.2)
 
-  nudge_square(from.x, to.x, step)
-  nudge_square(from.y, to.y, step)
+  nudge_square(from.x, to.x, 1.01 * step)
+  nudge_square(from.y, to.y, 1.01 * step)
 }
 
 proof fn nudge_square(from: F64, to: F64, step: F64) {
-  require from.abs() <= 1.1, to.abs() <= 1.2, 1e-12 <= step <= 1e-3, (to - from).abs() <= step
+  require from.abs() <= 1.1, to.abs() <= 1.2, 1e-12 <= step <= 1e-2, (to - from).abs() <= step
   claim to * to <= from * from + 3.0 * step
 
   prove (to - from) * (to + from) <= 2.5 * step

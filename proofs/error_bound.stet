@@ -85,7 +85,7 @@ proof fn halves_limit_handles(curve: Cubic) {
 }
 
 proof fn points_limit_handles(curve: Cubic) {
-  require fits_in_box(curve, 40.0), is_in_unit_disk(curve.start), is_in_unit_disk(curve.end)
+  require fits_in_box(curve, 1e7), is_in_unit_disk(curve.start), is_in_unit_disk(curve.end)
   require on_cubic(curve, 0.25).length_squared() <= 1.1
   require on_cubic(curve, 0.75).length_squared() <= 1.1
   claim fits_in_box(curve, 8.0)
