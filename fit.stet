@@ -8,6 +8,8 @@ import ./error_bound { stays_within }
 import ./outline { Handles, Point, joint, pieces }
 import ./textbook { fits_in_box, size_of }
 
+part proofs/tolerance
+
 pub type Count = Size where it >= 1
 
 // Working out a piece and its error rounds by less than this share of the largest number involved.
@@ -40,6 +42,8 @@ pub type Fit {
 type Tangent { origin: Point, heading: Point, handle_length: F64 }
 
 pub fn Fit.new(curve: Cubic, tolerance: F64) -> Fit {
+  claim identical(result.curve, curve) and identical(result.tolerance, tolerance)
+
   // The limit leaves room for rounding inside the tolerance, and gives up no more than that.
   spec share = 64.0 * F64.epsilon()
   claim identical(result.error_limit, tolerance - share * tolerance - share * size_of(curve))

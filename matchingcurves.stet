@@ -10,8 +10,10 @@ import ./correspondence { all_correspond, is_first_mismatch }
 import ./outline
 import ./problems
 import ./promises {
-  can_blend, has_fewest_pieces, is_usable, keeps_outline, passes_bound, piece_end, suits_floats,
+  can_blend, has_fewest_pieces, is_faithful, is_usable, keeps_outline, passes_bound, piece_end,
+  suits_floats,
 }
+import ./proofs/faithful { passing_is_faithful }
 
 pub type Point = outline.Point
 pub type Handles = outline.Handles
@@ -51,8 +53,17 @@ pub fn convert_all(variants: [Outline], tolerance: F64) -> List<QuadraticOutline
     }
   }
 
+  claim if succeeds {
+    every v in 0..variants.size { is_faithful(variants[v], result[v], tolerance) }
+  }
+
   if problems.first_problem(variants, tolerance) is some(problem) { fail problem }
-  conversion.convert(variants, tolerance)
+  converted = conversion.convert(variants, tolerance)
+  prove every v in 0..variants.size { is_faithful(variants[v], converted[v], tolerance) } by {
+    passing_is_faithful(variants[v], converted[v], tolerance)
+  }
+
+  converted
 }
 
 // Converts an outline that has no other variants.
@@ -63,6 +74,7 @@ pub fn convert(shape: Outline, tolerance: F64) -> QuadraticOutline fails Problem
   }
 
   claim if succeeds { has_fewest_pieces([shape], result, tolerance) }
+  claim if succeeds { is_faithful(shape, result, tolerance) }
 
   convert_all([shape], tolerance)[0]
 }

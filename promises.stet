@@ -5,7 +5,7 @@ import ./outline {
   Contour, Handles, Outline, Point, QuadraticContour, QuadraticOutline, QuadraticSegment, Segment,
 }
 import ./piece_count { passes }
-import ./textbook { size_of }
+import ./textbook { fits_in_box, on_cubic, on_quadratic, size_of, squared_gap }
 
 pub spec fn is_usable(tolerance: F64) -> Bool { 0.0 < tolerance < F64.infinity() }
 
@@ -87,6 +87,51 @@ pub spec fn passes_bound(before: Outline, after: QuadraticOutline, tolerance: F6
       }
     }
   }
+}
+
+// What `passes_bound` means for the shapes, in terms that owe nothing to the package's own check.
+pub spec fn is_faithful(before: Outline, after: QuadraticOutline, tolerance: F64) -> Bool {
+  opaque
+  every c in 0..before.contours.size {
+    every s in 0..before.contours[c].segments.size {
+      if curve_at(before, c, s) is some(curve) {
+        segment_at(after, c, s) is some(:quadratic(handles, _))
+          and stays_close(curve, handles, tolerance)
+      }
+    }
+  }
+}
+
+// In these ranges the prover can show that rounding is small. Tests cover the rest.
+pub spec fn is_ordinary(curve: Cubic, tolerance: F64) -> Bool {
+  1e-10 <= tolerance <= 1e10 and fits_in_box(curve, 1e6 * tolerance)
+}
+
+pub spec fn stays_close(curve: Cubic, handles: Handles, tolerance: F64) -> Bool {
+  opaque
+  if is_ordinary(curve, tolerance) {
+    every index in 0..handles.size {
+      every t: F64 {
+        if 0.0 <= t <= 1.0 { is_close_at(curve, handles, index, t, tolerance) }
+      }
+    }
+  }
+}
+
+// A point on one piece is within 1.00001 tolerances of the cubic's point at the same parameter.
+pub spec fn is_close_at(
+  curve: Cubic,
+  handles: Handles,
+  index: Size,
+  t: F64,
+  tolerance: F64,
+) -> Bool {
+  require index < handles.size
+
+  start = if index == 0 { curve.start } else { piece_end(handles, index - 1, curve.end) }
+  drawn = on_quadratic(start, handles[index], piece_end(handles, index, curve.end), t)
+  (from, to) = (F64(index) / F64(handles.size), F64(index + 1) / F64(handles.size))
+  squared_gap(drawn, on_cubic(curve, from + (to - from) * t), tolerance) <= 1.000_02
 }
 
 // With fewer pieces for any cubic than `after` has, some variant wouldn't pass.

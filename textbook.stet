@@ -11,6 +11,11 @@ pub spec fn on_cubic(curve: Cubic, t: F64) -> Point {
     + curve.end * (t * t * t)
 }
 
+pub spec fn on_quadratic(start: Point, handle: Point, end: Point, t: F64) -> Point {
+  s = 1.0 - t
+  start * (s * s) + handle * (2.0 * s * t) + end * (t * t)
+}
+
 // The square of the distance between two points, when it's measured in units of `unit`.
 pub spec fn squared_gap(a: Point, b: Point, unit: F64) -> F64 { ((a - b) / unit).length_squared() }
 
