@@ -70,6 +70,23 @@ test "a handle on its endpoint, or a hair from it, still gives a direction" {
   expect direction_error(curve, Fit(curve, 1.0).handles(each(2..9))) < 1e-9
 }
 
+test "a handle is moved off its endpoint by at most an eighth of the tolerance" (
+  grid: GridCubic,
+  size: u8,
+) {
+  [start, _, handle, end] = grid.cubic().points()
+  (count, tolerance) = (each(1, 2, 3, 12), 0.001 * 1.06.powi(size))
+
+  // A lone handle is only sure to need moving if both of the cubic's are on the endpoint.
+  curve = cubic(start, start, if count == 1 { start } else { handle }, end)
+  if curve.start_direction() is none { return }  // A point has no direction to move it in.
+  forward = Fit(curve, tolerance).handles(count)
+  backward = Fit(curve.reversed(), tolerance).handles(count)
+  for moved in [forward[0], backward[count - 1]] {
+    expect 0.0 < distance(moved, start) <= tolerance / 8.0 + 1e-13
+  }
+}
+
 test "a count passes if its pieces are close enough" (grid: GridCubic, count: FewPieces, size: u8) {
   (curve, tolerance) = (grid.cubic(), 0.01 * 1.05.powi(size))
   fit = Fit(curve, tolerance)

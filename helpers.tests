@@ -86,6 +86,24 @@ pub fn direction_error(curve: Cubic, handles: [Point]) -> F64 {
   )
 }
 
+// Expects that rounding turns the end directions by no more than README.md says.
+pub fn expect_directions_kept(curve: Cubic, handles: [Point], tolerance: F64) {
+  var size = F64.smallest_normal(), extent = 0.0
+  for at in [curve.start, curve.first_handle, curve.second_handle, curve.end] {
+    size = max(size, at.max_abs_component())
+    extent = max(extent, (at - curve.start).max_abs_component())
+  }
+
+  allowed = if handles.size == 1 {
+    1e-9 + 2e-14 * (size / extent)
+  } else {
+    2e-15 * (size / min(tolerance, extent / F64(handles.size)))
+  }
+
+  // Beyond a radian, there may be no room for a handle at all.
+  if allowed < 1.0 { expect direction_error(curve, handles) <= allowed }
+}
+
 fn turn(endpoint: Point, others: [Point], handle: Point) -> F64 {
   toward = tangent(endpoint, others) else return 0.0
   expect handle != endpoint

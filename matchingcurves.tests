@@ -1,4 +1,6 @@
-import ./helpers { GridCubic, GridPoint, cubic, direction_error, sampled_error }
+import ./helpers {
+  GridCubic, GridPoint, cubic, direction_error, expect_directions_kept, sampled_error,
+}
 
 // A quarter of a disk.
 fn wedge(radius: F64) -> Outline {
@@ -149,9 +151,10 @@ test "any floats are refused or fitted" (points: [Point; 4], tolerance: F64) {
   }
 
   expect sampled_error(cubic(start, a, b, end), only_handles(converted)) <= tolerance
+  expect_directions_kept(cubic(start, a, b, end), only_handles(converted), tolerance)
 }
 
-test "the bound holds at any size and position" (
+test "the bound and the directions hold at any size and position" (
   grid: GridCubic,
   size: i8,
   shift: GridPoint,
@@ -159,11 +162,34 @@ test "the bound holds at any size and position" (
 ) {
   scale = 1.0.ldexp(Int(size) * 7) * 1.1
   offset = shift.point() * each(0.0, 1e3, 1e8)
-  p = grid.cubic().points().map(corner => (corner + offset) * scale)
+  p = each(grid.cubic(), grid.cramped()).points().map(corner => (corner + offset) * scale)
   (start, a, b, end) = (p[0], p[1], p[2], p[3])
   tolerance = 0.001 * 1.05.powi(fine) * scale
   handles = only_handles(convert(one_curve(start, a, b, end), tolerance))
   expect sampled_error(cubic(start, a, b, end), handles) <= tolerance
+  expect_directions_kept(cubic(start, a, b, end), handles, tolerance)
+}
+
+test "a nearly straight curve keeps its directions, at any size and position" {
+  scale = each(1e-200, 1.0, 1e200)
+  offset = point(0.7, -0.9) * each(0.0, 1e3, 1e6, 1e9, 1e12)
+  (first_side, second_side) = each((1.0, -1.0), (1.0, 0.0), (0.0, 1.0), (1.0, 3.0))
+  (along, across) = (point(8, 6), point(-6, 8))
+  for step in 0..200 {
+    bend = across * 0.85.powi(step)
+    shape = [point(0, 0), along + bend * first_side, along * 2 + bend * second_side, along * 3]
+    p = shape.map(corner => (corner + offset) * scale)
+    handles = only_handles(convert(one_curve(p[0], p[1], p[2], p[3]), 20.0 * scale))
+    expect_directions_kept(cubic(p[0], p[1], p[2], p[3]), handles, 20.0 * scale)
+  }
+}
+
+test "an end with no handle of its own turns more as the tolerance gets finer" {
+  (tolerance, most) = each((1.0, 1e-12), (1e-6, 2e-7), (1e-9, 2e-4))
+  (start, handle, end) = (point(700, 900), point(813, 951), point(1000, 1000))
+  handles = only_handles(convert(one_curve(start, start, handle, end), tolerance))
+  expect direction_error(cubic(start, start, handle, end), handles) < most
+  expect_directions_kept(cubic(start, start, handle, end), handles, tolerance)
 }
 
 test "a blend of results is close to the blend of originals" (
