@@ -6,9 +6,10 @@
 import ./cubic { Cubic, direction, magnitude }
 import ./error_bound { stays_within }
 import ./outline { Handles, Point, joint, pieces }
-import ./textbook { fits_in_box, size_of }
+import ./promises { is_ahead, lone_handle_slack }
+import ./textbook { extent_of, fits_in_box, heading_from, size_of }
 
-part proofs/tolerance
+part proofs/directions, proofs/tolerance
 
 pub type Count = Size where it >= 1
 
@@ -43,6 +44,9 @@ type Tangent { origin: Point, heading: Point, handle_length: F64 }
 
 pub fn Fit.new(curve: Cubic, tolerance: F64) -> Fit {
   claim identical(result.curve, curve) and identical(result.tolerance, tolerance)
+  claim identical(result.extent, extent_of(curve))
+  claim result.start.is_from(curve.start, curve.first_handle, curve.second_handle, curve.end)
+  claim result.end.is_from(curve.end, curve.second_handle, curve.first_handle, curve.start)
 
   // The limit leaves room for rounding inside the tolerance, and gives up no more than that.
   spec share = 64.0 * F64.epsilon()
@@ -140,6 +144,12 @@ fn Fit.single_handle(self) -> Point {
 }
 
 fn Fit.keeps_both_directions(self, handle: Point) -> Bool {
+  spec most = lone_handle_slack(size_of(@curve), @extent)
+  claim result
+    == (@extent == 0.0
+      or (is_ahead(handle, @start.origin, @start.heading, most)
+        and is_ahead(handle, @end.origin, @end.heading, most)))
+
   if @extent == 0.0 { return true }
 
   // This is in radians. Directions are less exact in a small curve that's far from the origin.
@@ -159,6 +169,14 @@ fn Tangent.at_start(curve: Cubic) -> Tangent {
 fn Tangent.at(self, distance: F64) -> Point { @origin + @heading * distance }
 
 fn Tangent.points_at(self, point: Point, slack: F64) -> Bool {
+  claim result == is_ahead(point, @origin, @heading, slack)
+
   toward = direction(@origin, point) else return false
   toward.dot(@heading) > 0.0 and toward.cross(@heading).abs() <= slack
+}
+
+spec fn Tangent.is_from(self, endpoint: Point, first: Point, second: Point, third: Point) -> Bool {
+  identical(@origin, endpoint)
+    and identical(@heading, heading_from(endpoint, first, second, third))
+    and identical(@handle_length, (first - endpoint).dot(@heading))
 }

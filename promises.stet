@@ -5,7 +5,9 @@ import ./outline {
   Contour, Handles, Outline, Point, QuadraticContour, QuadraticOutline, QuadraticSegment, Segment,
 }
 import ./piece_count { passes }
-import ./textbook { fits_in_box, on_cubic, on_quadratic, size_of, squared_gap }
+import ./textbook {
+  extent_of, fits_in_box, heading_from, on_cubic, on_quadratic, size_of, squared_gap, unit_vector,
+}
 
 pub spec fn is_usable(tolerance: F64) -> Bool { 0.0 < tolerance < F64.infinity() }
 
@@ -97,6 +99,7 @@ pub spec fn is_faithful(before: Outline, after: QuadraticOutline, tolerance: F64
       if curve_at(before, c, s) is some(curve) {
         segment_at(after, c, s) is some(:quadratic(handles, _))
           and stays_close(curve, handles, tolerance)
+          and keeps_directions(curve, handles, tolerance)
       }
     }
   }
@@ -132,6 +135,45 @@ pub spec fn is_close_at(
   drawn = on_quadratic(start, handles[index], piece_end(handles, index, curve.end), t)
   (from, to) = (F64(index) / F64(handles.size), F64(index + 1) / F64(handles.size))
   squared_gap(drawn, on_cubic(curve, from + (to - from) * t), tolerance) <= 1.000_02
+}
+
+// The first and last handles lie on the cubic's tangents.
+pub spec fn keeps_directions(curve: Cubic, handles: Handles, tolerance: F64) -> Bool {
+  opaque
+  Cubic { start, first_handle, second_handle, end } = curve
+  leaving = heading_from(start, first_handle, second_handle, end)
+  returning = heading_from(end, second_handle, first_handle, start)
+  (first, last, count) = (handles[0], handles[handles.size - 1], F64(handles.size))
+  if handles.size == 1 {
+    most = lone_handle_slack(size_of(curve), extent_of(curve))
+    return extent_of(curve) == 0.0
+      or (is_ahead(first, start, leaving, most) and is_ahead(last, end, returning, most))
+  }
+
+  least = min(tolerance, extent_of(curve) / count) / 8.0
+  identical(first, on_tangent(start, leaving, first_handle, count, least))
+    and identical(last, on_tangent(end, returning, second_handle, count, least))
+}
+
+pub spec fn lone_handle_slack(size: F64, extent: F64) -> F64 {
+  1e-9 + 64.0 * F64.epsilon() * (size / extent)
+}
+
+// Seen from the endpoint, the handle is off the heading by an angle whose sine is at most `most`.
+pub spec fn is_ahead(handle: Point, endpoint: Point, heading: Point, most: F64) -> Bool {
+  toward = unit_vector(handle - endpoint)
+  endpoint != handle and toward.dot(heading) > 0.0 and toward.cross(heading).abs() <= most
+}
+
+// The point along the heading that matches the cubic's velocity, but is at least `least` out.
+spec fn on_tangent(
+  endpoint: Point,
+  heading: Point,
+  handle: Point,
+  count: F64,
+  least: F64,
+) -> Point {
+  endpoint + heading * max(1.5 * (handle - endpoint).dot(heading) / count, least)
 }
 
 // With fewer pieces for any cubic than `after` has, some variant wouldn't pass.

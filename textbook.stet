@@ -32,9 +32,49 @@ pub spec fn fits_in_box(curve: Cubic, size: F64) -> Bool {
 }
 
 // The curve's largest coordinate, or the smallest normal float if that's larger.
-pub spec fn size_of(curve: Cubic) -> F64 {
-  so_far = max(max(F64.smallest_normal(), box_for(curve.start)), box_for(curve.first_handle))
+pub spec fn size_of(curve: Cubic) -> F64 { largest_of(F64.smallest_normal(), curve) }
+
+// How far the control points get from the start, along either axis.
+pub spec fn extent_of(curve: Cubic) -> F64 {
+  offsets = Cubic {
+    start: curve.start - curve.start,
+    first_handle: curve.first_handle - curve.start,
+    second_handle: curve.second_handle - curve.start,
+    end: curve.end - curve.start,
+  }
+
+  largest_of(0.0, offsets)
+}
+
+spec fn largest_of(least: F64, curve: Cubic) -> F64 {
+  so_far = max(max(least, box_for(curve.start)), box_for(curve.first_handle))
   max(max(so_far, box_for(curve.second_handle)), box_for(curve.end))
 }
 
-pub spec fn box_for(point: Point) -> F64 { max(point.x.abs(), point.y.abs()) }
+// The unit vector from an endpoint toward the first control point that isn't on it, or else zero.
+pub spec fn heading_from(endpoint: Point, first: Point, second: Point, third: Point) -> Point {
+  if endpoint != first { return unit_vector(first - endpoint) }
+  if endpoint != second { return unit_vector(second - endpoint) }
+  if endpoint != third { return unit_vector(third - endpoint) }
+  Point.zero()
+}
+
+pub spec fn unit_vector(offset: Point) -> Point {
+  scaled = offset / box_for(offset)
+  scaled / scaled.length()
+}
+
+spec fn box_for(point: Point) -> F64 { max(point.x.abs(), point.y.abs()) }
+
+// `unit_vector` has the same steps as the code, so this shows that they give what its name says.
+pub proof fn unit_vector_is_right(offset: Point) {
+  require is_in_box(offset, 1e20), box_for(offset) >= 1e-20
+
+  spec scaled = offset / box_for(offset)
+  claim (unit_vector(offset).length_squared() - 1.0).abs() <= 1e-14
+  claim unit_vector(offset).cross(scaled).abs() <= 1e-15 and unit_vector(offset).dot(offset) > 0.0
+
+  prove is_in_box(scaled, 1.01)
+  prove scaled.x.abs() >= 0.99 or scaled.y.abs() >= 0.99
+  prove 0.98 <= scaled.length() <= 1.5
+}

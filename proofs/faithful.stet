@@ -1,9 +1,10 @@
 // Carries what's proved of one fitted curve over to a whole outline.
 import ../cubic { Cubic }
-import ../fit { passing_piece_is_close }
+import ../fit { passing_keeps_directions, passing_piece_is_close }
 import ../outline { Handles, Outline, QuadraticOutline }
 import ../promises {
-  curve_at, is_close_at, is_enough, is_faithful, is_fitted, is_ordinary, passes_bound, stays_close,
+  curve_at, is_close_at, is_enough, is_faithful, is_fitted, is_ordinary, keeps_directions,
+  passes_bound, stays_close,
 }
 
 pub proof fn passing_is_faithful(before: Outline, after: QuadraticOutline, tolerance: F64) {
@@ -13,11 +14,12 @@ pub proof fn passing_is_faithful(before: Outline, after: QuadraticOutline, toler
   prove every curve: Cubic {
     every handles: Handles {
       if is_fitted(handles, curve, tolerance) and is_enough(handles.size, curve, tolerance) {
-        stays_close(curve, handles, tolerance)
+        stays_close(curve, handles, tolerance) and keeps_directions(curve, handles, tolerance)
       }
     }
   } by {
     passing_stays_close(curve, handles, tolerance)
+    passing_keeps_directions(curve, tolerance, handles.size)
   }
 }
 
