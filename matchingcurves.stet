@@ -8,7 +8,7 @@ must only panic explicitly
 import ./conversion
 import ./correspondence { all_correspond, is_first_mismatch }
 import ./outline
-import ./problems
+import ./problems { is_first_problem }
 import ./promises {
   can_blend, has_fewest_pieces, is_faithful, is_usable, keeps_outline, passes_bound, piece_end,
   suits_floats,
@@ -43,6 +43,7 @@ pub fn convert_all(variants: [Outline], tolerance: F64) -> List<QuadraticOutline
     fails :mismatch(named) and is_first_mismatch(named, variants)
   }
 
+  claim if fails problem { is_first_problem(problem, variants, tolerance) }
   claim if succeeds { result.size == variants.size }
   claim if succeeds {
     every v in 0..variants.size {
@@ -69,6 +70,7 @@ pub fn convert_all(variants: [Outline], tolerance: F64) -> List<QuadraticOutline
 // Converts an outline that has no other variants.
 pub fn convert(shape: Outline, tolerance: F64) -> QuadraticOutline fails Problem {
   claim succeeds == (is_usable(tolerance) and suits_floats(shape, tolerance))
+  claim if fails problem { is_first_problem(problem, [shape], tolerance) }
   claim if succeeds {
     keeps_outline(shape, result) and passes_bound(shape, result, tolerance)
   }

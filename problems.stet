@@ -1,9 +1,12 @@
 // The reasons for refusing a conversion.
-import ./correspondence { Mismatch, all_correspond, first_mismatch }
+import ./correspondence { Mismatch, all_correspond, first_mismatch, is_first_mismatch }
 import ./cubic { Cubic }
 import ./fit { finest_tolerance }
 import ./outline { Contour, Outline, Point, Segment }
-import ./promises { contour_suits_floats, is_usable, suits_floats }
+import ./promises {
+  contour_suits_floats, curve_in, finest_for, has_modest_points, is_modest, is_usable,
+  segment_suits_floats, suits_floats,
+}
 
 // This leaves room for the sums and differences of points, which would overflow near 1e308.
 const max_coordinate = 1e300
@@ -23,6 +26,7 @@ pub fn first_problem(variants: [Outline], tolerance: F64) -> Problem? {
     == (is_usable(tolerance)
       and all_correspond(variants)
       and every variant in variants { suits_floats(variant, tolerance) })
+  claim if result is some(problem) { is_first_problem(problem, variants, tolerance) }
 
   if not (tolerance.is_finite() and tolerance > 0.0) { return :bad_tolerance(tolerance) }
   if first_mismatch(variants) is some(mismatch) { return :mismatch(mismatch) }
@@ -37,6 +41,12 @@ pub fn first_problem(variants: [Outline], tolerance: F64) -> Problem? {
 
 fn contour_problem(contour: Contour, variant: Size, index: Size, tolerance: F64) -> Problem? {
   claim (result is none) == contour_suits_floats(contour, tolerance)
+  claim if result is some(problem) {
+    place_of(problem) is some(at)
+      and at.variant == variant
+      and at.contour == index
+      and is_first_in_contour(problem, contour, at.segment, tolerance)
+  }
 
   if not is_in_range(contour.start) {
     return :bad_coordinate(Place { variant, contour: index, segment: 0 })
@@ -79,5 +89,41 @@ pub Problem is Shown {
         "{place} needs a tolerance of at least {finest}, since floats round at that scale"
       }
     }
+  }
+}
+
+// The request really has this problem, and has none that's due to be reported before it.
+pub spec fn is_first_problem(problem: Problem, variants: [Outline], tolerance: F64) -> Bool {
+  if not is_usable(tolerance) {
+    return problem is :bad_tolerance(given) and identical(given, tolerance)
+  }
+
+  if not all_correspond(variants) {
+    return problem is :mismatch(named) and is_first_mismatch(named, variants)
+  }
+
+  place = place_of(problem) else return false
+  outline = variants.get(place.variant) else return false
+  contour = outline.contours.get(place.contour) else return false
+  (every v in 0..place.variant { suits_floats(variants[v], tolerance) })
+    and (every c in 0..place.contour { contour_suits_floats(outline.contours[c], tolerance) })
+    and is_first_in_contour(problem, contour, place.segment, tolerance)
+}
+
+spec fn is_first_in_contour(problem: Problem, contour: Contour, s: Size, tolerance: F64) -> Bool {
+  if not is_modest(contour.start) { return s == 0 and problem is :bad_coordinate(_) }
+  segment = contour.segments.get(s) else return false
+  if any earlier in 0..s { not segment_suits_floats(contour, earlier, tolerance) } { return false }
+  if not has_modest_points(segment) { return problem is :bad_coordinate(_) }
+  problem is :tolerance_too_fine(_, finest)
+    and curve_in(contour, s) is some(curve)
+    and identical(finest, finest_for(curve))
+    and tolerance < finest
+}
+
+spec fn place_of(problem: Problem) -> Place? {
+  match problem {
+    :bad_coordinate(place) | :tolerance_too_fine(place, _) => place
+    :bad_tolerance(_) | :mismatch(_) => none
   }
 }

@@ -44,6 +44,36 @@ test "lines and quadratics don't limit the tolerance, since they're kept as they
   expect first_problem(with_point(each(0..4), point(1e300, 0)), 1e-9) is none
 }
 
+test "of several problems, a bad tolerance comes first, and then a mismatch" {
+  variants = with_point(1, point(F64.nan(), 0)) + [Outline { contours: [] }]
+  expect first_problem(variants, -2.0) == :bad_tolerance(-2.0)
+  expect first_problem(variants, 1e-30) is some(:mismatch(_))
+}
+
+test "of several places, the first is named, by variant, then contour, and then segment" {
+  (good, lost) = (Segment.line(dot), Segment.line(point(F64.nan(), 0)))
+  curved = Segment.cubic(dot, dot, dot)
+  shapes = [
+    [good, good, good, lost],
+    [lost, good, good, good],
+    [good, lost, lost, good],
+    [curved, lost, good, good],
+  ]
+  outlines = shapes.map(s => Outline {
+    contours: [
+      Contour { start: dot, segments: [s[0], s[1]] },
+      Contour { start: dot, segments: [s[2], s[3]] },
+    ],
+  })
+
+  expect first_problem(outlines[..2], 1.0)
+    == :bad_coordinate(Place { variant: 0, contour: 1, segment: 1 })
+  expect first_problem(outlines[2..3], 1.0)
+    == :bad_coordinate(Place { variant: 0, contour: 0, segment: 1 })
+  expect first_problem(outlines[3..], 1e-30)
+    == :tolerance_too_fine(Place { variant: 0, contour: 0, segment: 0 }, 1.0.ldexp(-44))
+}
+
 test "the messages say what's wrong, and where" {
   place = Place { variant: 1, contour: 2, segment: 3 }
   expect "{Problem.bad_tolerance(-1.0)}" == "the tolerance has to be finite and above 0, but is -1"

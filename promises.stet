@@ -17,16 +17,21 @@ pub spec fn suits_floats(outline: Outline, tolerance: F64) -> Bool {
 }
 
 pub spec fn contour_suits_floats(contour: Contour, tolerance: F64) -> Bool {
-  is_modest(contour.start) and every s, segment in contour.segments {
-    has_modest_points(segment)
-      and if curve_in(contour, s) is some(curve) { not (tolerance < finest_for(curve)) }
-  }
+  is_modest(contour.start)
+    and every s in 0..contour.segments.size { segment_suits_floats(contour, s, tolerance) }
+}
+
+pub spec fn segment_suits_floats(contour: Contour, s: Size, tolerance: F64) -> Bool {
+  require s < contour.segments.size
+
+  has_modest_points(contour.segments[s])
+    and if curve_in(contour, s) is some(curve) { not (tolerance < finest_for(curve)) }
 }
 
 // This is about 5.7e-14 of the largest coordinate.
-spec fn finest_for(curve: Cubic) -> F64 { 256.0 * F64.epsilon() * size_of(curve) }
+pub spec fn finest_for(curve: Cubic) -> F64 { 256.0 * F64.epsilon() * size_of(curve) }
 
-spec fn has_modest_points(segment: Segment) -> Bool {
+pub spec fn has_modest_points(segment: Segment) -> Bool {
   match segment {
     :line(end) => is_modest(end)
     :quadratic(handles, end) => is_modest(end) and every handle in handles { is_modest(handle) }
@@ -34,7 +39,7 @@ spec fn has_modest_points(segment: Segment) -> Bool {
   }
 }
 
-spec fn is_modest(point: Point) -> Bool {
+pub spec fn is_modest(point: Point) -> Bool {
   -1e300 <= point.x <= 1e300 and -1e300 <= point.y <= 1e300
 }
 
