@@ -55,3 +55,11 @@ test "the wildest curves are fitted at their finest tolerance, at any scale" {
   expect count < 50_000
   expect sampled_error(curve, Fit(curve, tolerance).handles(count)) <= tolerance
 }
+
+test "a speck that's lost in rounding never raises another variant's count" (grid: GridCubic) {
+  (spot, size) = (point(1e12, -7e11), each(1e-6, 1e-4))  // Floats are about 1e-4 apart there.
+  p = grid.cubic().points().map(corner => spot + corner * size)
+  speck = cubic(p[0], p[1], p[2], p[3])
+  (large, tolerance) = (quarter_circle(1e5), finest_tolerance(speck))
+  expect count_for([speck, large], tolerance) == count_for([large], tolerance)
+}
