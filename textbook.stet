@@ -74,7 +74,5 @@ pub proof fn unit_vector_is_right(offset: Point) {
   claim (unit_vector(offset).length_squared() - 1.0).abs() <= 1e-14
   claim unit_vector(offset).cross(scaled).abs() <= 1e-15 and unit_vector(offset).dot(offset) > 0.0
 
-  prove is_in_box(scaled, 1.01)
-  prove scaled.x.abs() >= 0.99 or scaled.y.abs() >= 0.99
   prove 0.98 <= scaled.length() <= 1.5
 }

@@ -6,7 +6,5 @@ import ../promises { keeps_directions }
 
 pub proof fn passing_keeps_directions(curve: Cubic, tolerance: F64, count: Count) {
   require Fit(curve, tolerance).piece_passes(count, 0)
-  claim keeps_directions(curve, Fit(curve, tolerance).handles(count), tolerance) by {
-    cases count == 1
-  }
+  claim keeps_directions(curve, Fit(curve, tolerance).handles(count), tolerance)
 }

@@ -19,8 +19,6 @@ pub proof fn nudge(from: Point, to: Point, r: F64, step: F64) {
 proof fn nudge_square(from: F64, to: F64, step: F64) {
   require from.abs() <= 1.1, to.abs() <= 1.2, 1e-12 <= step <= 1e-2, (to - from).abs() <= step
   claim to * to <= from * from + 3.0 * step
-
-  prove (to - from) * (to + from) <= 2.5 * step
 }
 
 // A cubic is in the unit disk if its control points are, by de Casteljau's construction.
@@ -49,10 +47,11 @@ proof fn disk_is_convex(a: Point, b: Point, t: F64, r: F64) {
   require 0.0 <= t <= 1.0, 0.5 <= r <= 1.1, a.length_squared() <= r, b.length_squared() <= r
   claim a.mix(b, t).length_squared() <= r + 1e-12
 
-  // Between two points, the squared length sags below the average of theirs.
   average = (1.0 - t) * a.length_squared() + t * b.length_squared()
   sag = t * (1.0 - t) * (a - b).length_squared()
   prove is_in_box(a, 2.0) and is_in_box(b, 2.0)
+
+  // Between two points, the squared length sags below the average of theirs.
   prove (a.mix(b, t).length_squared() + sag - average).abs() <= 1e-13
   prove sag >= 0.0
   prove average <= r + 1e-13

@@ -100,10 +100,14 @@ proof fn scale_back(a: Cubic, b: Cubic, limit: F64) {
   require is_near_unit_disk(difference(a, b, limit), max_halvings)
   claim fits_in_box(a, 3e6 * limit) and are_close(a, b, limit)
 
-  neighbor_is_in_box(a.start, b.start, limit)
-  neighbor_is_in_box(a.first_handle, b.first_handle, limit)
-  neighbor_is_in_box(a.second_handle, b.second_handle, limit)
-  neighbor_is_in_box(a.end, b.end, limit)
+  // Each control point is within 8 limits of the other curve's.
+  prove fits_in_box(a, 3e6 * limit) by {
+    neighbor_is_in_box(a.start, b.start, limit)
+    neighbor_is_in_box(a.first_handle, b.first_handle, limit)
+    neighbor_is_in_box(a.second_handle, b.second_handle, limit)
+    neighbor_is_in_box(a.end, b.end, limit)
+  }
+
   prove every t: F64 {
     if 0.0 <= t <= 1.0 {
       squared_gap(on_cubic(a, t), on_cubic(b, t), limit) <= 1.000_004
@@ -122,9 +126,6 @@ proof fn scale_back(a: Cubic, b: Cubic, limit: F64) {
 proof fn neighbor_is_in_box(a: Point, b: Point, limit: F64) {
   require 1e-11 <= limit <= 1e10, is_in_box((a - b) / limit, 8.0), is_in_box(b, 2e6 * limit)
   claim is_in_box(a, 3e6 * limit)
-
-  prove is_in_box(a - b, 1e12)
-  prove is_in_box(a, 1e17)
 }
 
 proof fn difference_traces_gap(a: Cubic, b: Cubic, limit: F64, t: F64) {

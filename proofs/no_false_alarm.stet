@@ -57,7 +57,9 @@ proof fn scale_down(a: Cubic, b: Cubic, limit: F64) {
   offset_is_in_box(a.second_handle, b.second_handle, limit)
   offset_is_in_box(a.end, b.end, limit)
   inside_limits_points(curve, max_halvings)
-  prove max_bend(max_halvings) == 40.0 by { unfold max_bend(max_halvings) 25 }
+
+  // There are enough halvings to flatten any curve that fits in that box.
+  prove max_bend(max_halvings) == 40.0
   box_limits_bend(curve)
 }
 

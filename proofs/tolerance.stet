@@ -26,11 +26,6 @@ pub proof fn passing_piece_is_close(
   is_fraction(index, count)
   is_fraction(index + 1, count)
   limit_is_nearly_tolerance(curve, tolerance)
-  prove stays_within(
-    Cubic.of_quadratic(start, handles[index], end),
-    curve.part(from, to),
-    fit.error_limit,
-  )
   quadratic_is_close(curve, from, to, start, handles[index], end, fit.error_limit, tolerance, t)
 }
 
@@ -121,8 +116,6 @@ proof fn larger_unit(gap: Point, unit: F64, larger: F64) {
 proof fn shrink(point: Point, factor: F64) {
   require is_in_box(point, 1.1), point.length_squared() <= 1.000_004, 0.0 <= factor <= 1.0
   claim (point * factor).length_squared() <= 1.000_004_5
-
-  prove point.length_squared() * (factor * factor) <= 1.000_004_1
 }
 
 proof fn move_both_ends(a: Point, b: Point, new_a: Point, new_b: Point, tolerance: F64) {
@@ -175,9 +168,14 @@ proof fn three_mixes_are_in_box(curve: Cubic, twice: F64, last: F64, tolerance: 
   claim is_in_box(a.mix(b, twice).mix(b.mix(c, twice), last), 1.9e6 * tolerance)
 
   size = 1e6 * tolerance
-  mix_is_in_box(curve.start, curve.first_handle, twice, size)
-  mix_is_in_box(curve.first_handle, curve.second_handle, twice, size)
-  mix_is_in_box(curve.second_handle, curve.end, twice, size)
+
+  // Each level of mixing is allowed a box that's a fifth larger.
+  prove is_in_box(a, 1.2 * size) and is_in_box(b, 1.2 * size) and is_in_box(c, 1.2 * size) by {
+    mix_is_in_box(curve.start, curve.first_handle, twice, size)
+    mix_is_in_box(curve.first_handle, curve.second_handle, twice, size)
+    mix_is_in_box(curve.second_handle, curve.end, twice, size)
+  }
+
   mix_is_in_box(a, b, twice, 1.2 * size)
   mix_is_in_box(b, c, twice, 1.2 * size)
   mix_is_in_box(a.mix(b, twice), b.mix(c, twice), last, 1.2 * (1.2 * size))
@@ -201,8 +199,6 @@ proof fn raised_limits_handle(start: Point, handle: Point, tolerance: F64) {
   require 1e-10 <= tolerance <= 1e10, is_in_box(start, 3e6 * tolerance)
   require is_in_box(start.mix(handle, 2.0 / 3.0), 3e6 * tolerance)
   claim is_in_box(handle, 7e6 * tolerance)
-
-  prove is_in_box(handle, 1e18)
 }
 
 proof fn raised_traces_quadratic(start: Point, handle: Point, end: Point, tolerance: F64, t: F64) {
