@@ -1,5 +1,5 @@
 import ./helpers {
-  GridCubic, GridPoint, cubic, direction_error, expect_directions_kept, sampled_error,
+  GridCubic, GridPoint, cubic, direction_error, distance, expect_directions_kept, sampled_error,
 }
 
 // A quarter of a disk.
@@ -190,6 +190,14 @@ test "an end with no handle of its own turns more as the tolerance gets finer" {
   handles = only_handles(convert(one_curve(start, start, handle, end), tolerance))
   expect direction_error(cubic(start, start, handle, end), handles) < most
   expect_directions_kept(cubic(start, start, handle, end), handles, tolerance)
+}
+
+test "a straight curve's lone handle is kept off its end, as it is off its start" {
+  (far, handle, bare) = (point(0, 0), point(20, 40), point(30, 60))
+  shape = each(one_curve(bare, bare, handle, far), one_curve(far, handle, bare, bare))
+  handles = only_handles(convert(shape, 1.0))
+  expect handles.size == 1
+  expect (distance(handles[0], bare) - 0.125).abs() < 1e-12
 }
 
 test "a blend of results is close to the blend of originals" (
