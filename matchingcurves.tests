@@ -200,6 +200,24 @@ test "a straight curve's lone handle is kept off its end, as it is off its start
   expect (distance(handles[0], bare) - 0.125).abs() < 1e-12
 }
 
+test "no straight curve has a handle left right beside an endpoint" (
+  from: GridPoint,
+  step: GridPoint,
+) {
+  // Each handle may be behind, on, between or beyond the endpoints.
+  (start, stride, tolerance) = (from.point(), step.point(), each(0.5, 1e4))
+  (end, room) = (start + stride * 6.0, stride.max_abs_component() * 6.0)
+  for first in -2..=8 {
+    for second in -2..=8 {
+      shape = one_curve(start, start + stride * F64(first), start + stride * F64(second), end)
+      handles = only_handles(convert(shape, tolerance))
+      least = min(tolerance, room / F64(handles.size)) / 8.0 - 1e-12
+      expect distance(handles[0], start) >= least
+      expect distance(handles[handles.size - 1], end) >= least
+    }
+  }
+}
+
 test "a blend of results is close to the blend of originals" (
   one: GridCubic,
   other: GridCubic,
