@@ -128,10 +128,12 @@ fn Fit.single_handle(self) -> Point {
   // The tangents of a straight curve overlap, and where they seem to cross is only rounding.
   ideal = midpoint_handle(@curve)
   least = min(@least_reach(1), magnitude(@curve.end - @curve.start) / 2.0)
-  for tangent in [@start, @end] {
-    handle = tangent.at(max((ideal - tangent.origin).dot(tangent.heading), least))
-    if @keeps_both_directions(handle) { return handle }
-  }
+  handle = @on_nearer_tangent(
+    max((ideal - @start.origin).dot(@start.heading), least),
+    max((ideal - @end.origin).dot(@end.heading), least),
+  )
+
+  if @keeps_both_directions(handle) { return handle }
 
   // A tangent that runs through the other endpoint meets the other tangent right there. Rounding
   // could put the crossing a hair ahead, and the piece would pass though it's drawn as a line.
@@ -140,7 +142,14 @@ fn Fit.single_handle(self) -> Point {
   if chord.cross(@start.heading).abs() <= hair { return @end.origin }
   if chord.cross(@end.heading).abs() <= hair { return @start.origin }
 
-  @start.at(chord.cross(@end.heading) / @start.heading.cross(@end.heading))
+  spread = @start.heading.cross(@end.heading)
+  @on_nearer_tangent(chord.cross(@end.heading) / spread, chord.cross(@start.heading) / spread)
+}
+
+// Places a point that's at these distances along the two tangents. It's measured from the nearer
+// endpoint, whose direction a small slip would turn the most.
+fn Fit.on_nearer_tangent(self, from_start: F64, from_end: F64) -> Point {
+  if from_start <= from_end { @start.at(from_start) } else { @end.at(from_end) }
 }
 
 fn Fit.keeps_both_directions(self, handle: Point) -> Bool {

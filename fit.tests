@@ -55,6 +55,13 @@ test "a quadratic in disguise gets its handle back" (a: GridPoint, b: GridPoint,
   expect distance(fit.handles(1)[0], handle) < 1e-4
 }
 
+test "tangents that cross very near an endpoint give the same handle in either direction" {
+  (start, crossing, end) = (point(-900, 700), point(0.000_03, 0.000_01), point(0, 0))
+  curve = Cubic.of_quadratic(start, crossing, end)
+  expect Fit(curve, 1.0).all_pass(1)
+  expect Fit(curve, 1.0).handles(1) == Fit(curve.reversed(), 1.0).handles(1)
+}
+
 test "a curve that's just a point stays there" {
   dot = point(3, 4)
   count = each(1..5)
