@@ -218,6 +218,12 @@ test "no straight curve has a handle left right beside an endpoint" (
   }
 }
 
+test "a straight curve with a handle on its endpoint is one piece at a fine tolerance too" {
+  (start, handle, end) = (point(700, 900), point(813, 951), point(1039, 1053))
+  tolerance = each(1.0, 1e-4, 1e-6, 1e-9)
+  expect only_handles(convert(one_curve(start, start, handle, end), tolerance)).size == 1
+}
+
 test "a blend of results is close to the blend of originals" (
   one: GridCubic,
   other: GridCubic,
