@@ -224,6 +224,30 @@ test "a straight curve with a handle on its endpoint is one piece at a fine tole
   expect only_handles(convert(one_curve(start, start, handle, end), tolerance)).size == 1
 }
 
+test "a curve that's all but a quadratic is one piece, however fine the tolerance" (
+  from: GridPoint,
+  toward: GridPoint,
+  step: GridPoint,
+  fine: u8,
+) {
+  start = from.point() * 9.0
+  end = start + step.point() * 3.0
+  tolerance = 1e-9 * 1.08.powi(fine)
+
+  // The quadratic's handle is on its start, or some tolerances away. Unless it's on the start, the
+  // cubic's other handle also slides a little along its tangent.
+  (reach, slide) = each((0.0, 0.0), (0.2, 0.0), (0.2, 0.1), (3.0, 0.1), (1e3, 0.1))
+  handle = start + toward.point().normalize_or_zero() * (reach * tolerance)
+  first = start + (handle - start) * 2.0 / 3.0
+  second = end + (handle - end) * 2.0 / 3.0 + (handle - end).normalize_or_zero() * slide * tolerance
+  p = each([start, first, second, end], [end, second, first, start])
+
+  handles = only_handles(convert(one_curve(p[0], p[1], p[2], p[3]), tolerance))
+  expect handles.size == 1
+  expect sampled_error(cubic(p[0], p[1], p[2], p[3]), handles) <= tolerance
+  expect_directions_kept(cubic(p[0], p[1], p[2], p[3]), handles, tolerance)
+}
+
 test "a blend of results is close to the blend of originals" (
   one: GridCubic,
   other: GridCubic,
