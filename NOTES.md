@@ -3,7 +3,7 @@
 ## Open questions about the spec
 - **How is the error measured?** The spec doesn't say. Here it's the distance between the cubic and its replacement at the same parameter. That's never less than the gap between the two shapes, and it makes a blend of results stay within the tolerance of the same blend of originals. The price is that a straight cubic with unevenly spaced handles can take several pieces.
 - **Smallest among which splits?** A curve is cut at equal steps of its parameter, with one rule for placing handles, and the count is the smallest for which that passes. Uneven cuts or other handles could sometimes do with fewer.
-- **How exactly does a single piece have to keep the end directions?** Here it's turned down if an end would turn by more than README.md's figure, even if it's within the tolerance. So a straight cubic with a handle on its endpoint can take two pieces in place of one, when the tolerance is under about a millionth of its coordinates, though two turn as much.
+- **How exactly does a single piece have to keep the end directions?** Here it's turned down if an end would turn by more than README.md's figure, even if it's within the tolerance. So a cubic that only looks straight, such as (0, 0), (33, 17), (67, 33), (100, 50), takes two pieces at any tolerance. Allowing a turn of a degree or so would save such pieces, but would put kinks in smooth joins.
 - **Is an original endpoint left out if it happens to lie midway between two handles?** Here it never is. Only the joints that the conversion adds are left out.
 - **Does a line in one variant correspond to a curve in another?** Here it doesn't, so those variants are refused.
 

@@ -153,17 +153,27 @@ fn Fit.on_nearer_tangent(self, from_start: F64, from_end: F64) -> Point {
 }
 
 fn Fit.keeps_both_directions(self, handle: Point) -> Bool {
-  spec most = lone_handle_slack(size_of(@curve), @extent)
+  spec at_start = lone_handle_slack(handle - @start.origin, size_of(@curve), @extent, @tolerance)
+  spec at_end = lone_handle_slack(handle - @end.origin, size_of(@curve), @extent, @tolerance)
   claim result
     == (@extent == 0.0
-      or (is_ahead(handle, @start.origin, @start.heading, most)
-        and is_ahead(handle, @end.origin, @end.heading, most)))
+      or (is_ahead(handle, @start.origin, @start.heading, at_start)
+        and is_ahead(handle, @end.origin, @end.heading, at_end)))
 
-  if @extent == 0.0 { return true }
+  @extent == 0.0 or (@keeps_direction(@start, handle) and @keeps_direction(@end, handle))
+}
 
-  // This is in radians. Directions are less exact in a small curve that's far from the origin.
-  slack = 1e-9 + rounding * (largest_coordinate(@curve) / @extent)
-  @start.points_at(handle, slack) and @end.points_at(handle, slack)
+fn Fit.keeps_direction(self, tangent: Tangent, handle: Point) -> Bool {
+  // These are in radians. Directions are less exact in a small curve that's far from the origin.
+  size = largest_coordinate(@curve)
+  curve_blur = rounding * (size / @extent)
+
+  // Rounding also turns a handle that's near its endpoint. That's allowed only as far as more
+  // pieces would do no better, and their handles are moved out by an eighth of the tolerance.
+  reach = max(magnitude(handle - tangent.origin), @tolerance / 8.0)
+  handle_blur = F64.epsilon() * (size / reach)
+
+  tangent.points_at(handle, 1e-9 + max(curve_blur, handle_blur))
 }
 
 fn Tangent.at_start(curve: Cubic) -> Tangent {

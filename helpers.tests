@@ -94,14 +94,22 @@ pub fn expect_directions_kept(curve: Cubic, handles: [Point], tolerance: F64) {
     extent = max(extent, (at - curve.start).max_abs_component())
   }
 
-  allowed = if handles.size == 1 {
-    1e-9 + 2e-14 * (size / extent)
-  } else {
-    2e-15 * (size / min(tolerance, extent / F64(handles.size)))
-  }
+  ends = [
+    (curve.start, [curve.first_handle, curve.second_handle, curve.end], handles[0]),
+    (curve.end, [curve.second_handle, curve.first_handle, curve.start], handles[handles.size - 1]),
+  ]
 
-  // Beyond a radian, there may be no room for a handle at all.
-  if allowed < 1.0 { expect direction_error(curve, handles) <= allowed }
+  for (endpoint, others, handle) in ends {
+    allowed = if handles.size == 1 {
+      reach = max(distance(handle, endpoint), tolerance / 5.0)
+      1e-9 + max(2e-14 * (size / extent), 4e-16 * (size / reach))
+    } else {
+      2e-15 * (size / min(tolerance, extent / F64(handles.size)))
+    }
+
+    // Beyond a radian, there may be no room for a handle at all.
+    if allowed < 1.0 { expect turn(endpoint, others, handle) <= allowed }
+  }
 }
 
 fn turn(endpoint: Point, others: [Point], handle: Point) -> F64 {

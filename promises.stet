@@ -6,7 +6,8 @@ import ./outline {
 }
 import ./piece_count { passes }
 import ./textbook {
-  extent_of, fits_in_box, heading_from, on_cubic, on_quadratic, size_of, squared_gap, unit_vector,
+  box_for, extent_of, fits_in_box, heading_from, on_cubic, on_quadratic, size_of, squared_gap,
+  unit_vector,
 }
 
 pub spec fn is_usable(tolerance: F64) -> Bool { 0.0 < tolerance < F64.infinity() }
@@ -150,9 +151,10 @@ pub spec fn keeps_directions(curve: Cubic, handles: Handles, tolerance: F64) -> 
   returning = heading_from(end, second_handle, first_handle, start)
   (first, last, count) = (handles[0], handles[handles.size - 1], F64(handles.size))
   if handles.size == 1 {
-    most = lone_handle_slack(size_of(curve), extent_of(curve))
+    at_start = lone_handle_slack(first - start, size_of(curve), extent_of(curve), tolerance)
+    at_end = lone_handle_slack(last - end, size_of(curve), extent_of(curve), tolerance)
     return extent_of(curve) == 0.0
-      or (is_ahead(first, start, leaving, most) and is_ahead(last, end, returning, most))
+      or (is_ahead(first, start, leaving, at_start) and is_ahead(last, end, returning, at_end))
   }
 
   least = min(tolerance, extent_of(curve) / count) / 8.0
@@ -160,8 +162,10 @@ pub spec fn keeps_directions(curve: Cubic, handles: Handles, tolerance: F64) -> 
     and identical(last, on_tangent(end, returning, second_handle, count, least))
 }
 
-pub spec fn lone_handle_slack(size: F64, extent: F64) -> F64 {
-  1e-9 + 64.0 * F64.epsilon() * (size / extent)
+// How far a lone handle may turn the direction at an endpoint, if it's at this offset from there.
+pub spec fn lone_handle_slack(offset: Point, size: F64, extent: F64, tolerance: F64) -> F64 {
+  reach = max(box_for(offset), tolerance / 8.0)
+  1e-9 + max(64.0 * F64.epsilon() * (size / extent), F64.epsilon() * (size / reach))
 }
 
 // Seen from the endpoint, the handle is off the heading by an angle whose sine is at most `most`.

@@ -64,7 +64,7 @@ pub spec fn unit_vector(offset: Point) -> Point {
   scaled / scaled.length()
 }
 
-spec fn box_for(point: Point) -> F64 { max(point.x.abs(), point.y.abs()) }
+pub spec fn box_for(point: Point) -> F64 { max(point.x.abs(), point.y.abs()) }
 
 // `unit_vector` has the same steps as the code, so this shows that they give what its name says.
 pub proof fn unit_vector_is_right(offset: Point) {
