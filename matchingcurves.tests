@@ -248,6 +248,15 @@ test "a curve that's all but a quadratic is one piece, however fine the toleranc
   expect_directions_kept(cubic(p[0], p[1], p[2], p[3]), handles, tolerance)
 }
 
+test "a curve that's only some floats wide keeps its directions, alone or beside a large one" {
+  (spot, spacing) = (point(700, 900), 700.0.nextafter(701.0) - 700.0)
+  wave = [point(0, 0), point(1, 1), point(2, -1), point(3, 0)]
+  (p, q) = (wave.map(at => spot + at * spacing), wave.map(at => at * 1000.0))
+  (speck, large) = (one_curve(p[0], p[1], p[2], p[3]), one_curve(q[0], q[1], q[2], q[3]))
+  handles = only_handles(convert_all([speck, each(large, speck)], 1.0)[0])
+  expect direction_error(cubic(p[0], p[1], p[2], p[3]), handles) <= 0.04
+}
+
 test "a blend of results is close to the blend of originals" (
   one: GridCubic,
   other: GridCubic,
