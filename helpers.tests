@@ -107,8 +107,7 @@ pub fn expect_directions_kept(curve: Cubic, handles: [Point], tolerance: F64) {
       2e-15 * (size / min(tolerance, extent / F64(handles.size)))
     }
 
-    // Beyond a radian, there may be no room for a handle at all.
-    if allowed < 1.0 { expect turn(endpoint, others, handle) <= allowed }
+    expect turn(endpoint, others, handle) <= min(allowed, 0.04)
   }
 }
 

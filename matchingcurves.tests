@@ -257,6 +257,21 @@ test "a curve that's only some floats wide keeps its directions, alone or beside
   expect direction_error(cubic(p[0], p[1], p[2], p[3]), handles) <= 0.04
 }
 
+test "the bound and the directions hold as a curve shrinks to nothing" (
+  grid: GridCubic,
+  at: GridPoint,
+) {
+  scale = each(F64.smallest_normal(), 1.1, 1e200)
+  tolerance = scale * each(8e-12, 1.0)
+  shape = each(grid.cubic(), grid.cramped()).points()
+  for halvings in 36..58 {
+    p = shape.map(corner => (at.point() + corner * 0.5.powi(halvings)) * scale)
+    handles = only_handles(convert(one_curve(p[0], p[1], p[2], p[3]), tolerance))
+    expect sampled_error(cubic(p[0], p[1], p[2], p[3]), handles) <= tolerance
+    expect_directions_kept(cubic(p[0], p[1], p[2], p[3]), handles, tolerance)
+  }
+}
+
 test "a blend of results is close to the blend of originals" (
   one: GridCubic,
   other: GridCubic,
