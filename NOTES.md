@@ -16,7 +16,7 @@
 6. If my variants don't correspond, they're refused, and I'm told the first contour and segment that differ.
 
 ## Other rules
-- If a cubic's handle lies on its endpoint, the direction there is toward the next control point that doesn't. A new handle is never put on an endpoint, unless the whole curve is one point or rounding leaves no room. One that would fall very near is moved out along the tangent, by at most an eighth of the tolerance. The exception is a lone handle where two tangents cross, which has to stay there.
+- If a cubic's handle lies on its endpoint, the direction there is toward the next control point that doesn't. A new handle is never put on an endpoint, unless the whole curve is one point. One that would fall very near is moved out along the tangent, by at most an eighth of the tolerance. The exception is a lone handle where two tangents cross, which has to stay there.
 - A cubic never becomes a line, even if it's straight in every variant.
 - A cubic whose tangents don't meet ahead of both ends, such as an S, takes at least two pieces at any tolerance, unless it's straight to within README.md's figure for one piece. Tangents that meet at an endpoint, or within rounding of one, don't meet ahead of it.
 - Variants correspond only if the same contours are closed, and their quadratic segments have the same numbers of handles. A contour's points aren't rotated or reversed to find a match.

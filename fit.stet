@@ -16,6 +16,10 @@ pub type Count = Size where it >= 1
 // Working out a piece and its error rounds by less than this share of the largest number involved.
 const rounding = 64.0 * F64.epsilon()
 
+// A lone handle never turns an end by more than this many radians, since more pieces would do
+// better even at the finest tolerance.
+const max_turn = 0.03
+
 // Any finer, and rounding could take up so much of the tolerance that no count would pass.
 pub fn finest_tolerance(curve: Cubic) -> F64 { 4.0 * rounding * largest_coordinate(curve) }
 
@@ -120,8 +124,11 @@ fn Fit.end_handle(self, tangent: Tangent, count: Count) -> Point {
 }
 
 // A handle on its endpoint would lose the direction, so it's kept at least this far out. That's
-// little beside the piece, and it costs at most a twelfth of the tolerance.
-fn Fit.least_reach(self, count: Count) -> F64 { min(@tolerance, @extent / F64(count)) / 8.0 }
+// little beside the piece, unless the piece is too few floats wide to show a direction, and it
+// costs at most a twelfth of the tolerance.
+fn Fit.least_reach(self, count: Count) -> F64 {
+  min(@tolerance, max(@extent / F64(count), finest_tolerance(@curve))) / 8.0
+}
 
 // A lone handle has to lie on both tangents. If they don't meet, `piece_passes` turns it down.
 fn Fit.single_handle(self) -> Point {
@@ -173,7 +180,7 @@ fn Fit.keeps_direction(self, tangent: Tangent, handle: Point) -> Bool {
   reach = max(magnitude(handle - tangent.origin), @tolerance / 8.0)
   handle_blur = F64.epsilon() * (size / reach)
 
-  tangent.points_at(handle, 1e-9 + max(curve_blur, handle_blur))
+  tangent.points_at(handle, min(1e-9 + max(curve_blur, handle_blur), max_turn))
 }
 
 fn Tangent.at_start(curve: Cubic) -> Tangent {

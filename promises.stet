@@ -157,7 +157,7 @@ pub spec fn keeps_directions(curve: Cubic, handles: Handles, tolerance: F64) -> 
       or (is_ahead(first, start, leaving, at_start) and is_ahead(last, end, returning, at_end))
   }
 
-  least = min(tolerance, extent_of(curve) / count) / 8.0
+  least = min(tolerance, max(extent_of(curve) / count, finest_for(curve))) / 8.0
   identical(first, on_tangent(start, leaving, first_handle, count, least))
     and identical(last, on_tangent(end, returning, second_handle, count, least))
 }
@@ -165,7 +165,7 @@ pub spec fn keeps_directions(curve: Cubic, handles: Handles, tolerance: F64) -> 
 // How far a lone handle may turn the direction at an endpoint, if it's at this offset from there.
 pub spec fn lone_handle_slack(offset: Point, size: F64, extent: F64, tolerance: F64) -> F64 {
   reach = max(box_for(offset), tolerance / 8.0)
-  1e-9 + max(64.0 * F64.epsilon() * (size / extent), F64.epsilon() * (size / reach))
+  min(1e-9 + max(64.0 * F64.epsilon() * (size / extent), F64.epsilon() * (size / reach)), 0.03)
 }
 
 // Seen from the endpoint, the handle is off the heading by an angle whose sine is at most `most`.
