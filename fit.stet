@@ -5,6 +5,7 @@
 // by itself, so a count can be turned down after a look at one piece, with nothing allocated.
 import ./cubic { Cubic, direction, magnitude }
 import ./error_bound { stays_within }
+import ./grid
 import ./outline { Handles, Point, joint, pieces }
 import ./promises { is_ahead, lone_handle_slack }
 import ./textbook { extent_of, fits_in_box, heading_from, size_of }
@@ -12,6 +13,10 @@ import ./textbook { extent_of, fits_in_box, heading_from, size_of }
 part proofs/directions, proofs/tolerance
 
 pub type Count = Size where it >= 1
+
+// Whether handles may go anywhere, or only on TrueType's grid, which has its own rule for
+// directions.
+pub type Units = fractional | whole
 
 // Working out a piece and its error rounds by less than this share of the largest number involved.
 const rounding = 64.0 * F64.epsilon()
@@ -36,6 +41,7 @@ fn largest_coordinate(curve: Cubic) -> F64 {
 pub type Fit {
   curve: Cubic,
   tolerance: F64,
+  units: Units,
   error_limit: F64,  // What's left of the tolerance after an allowance for rounding.
   extent: F64,       // How far the control points get from the start, along either axis.
   start: Tangent,
@@ -46,8 +52,9 @@ pub type Fit {
 // curve that's just a point has no direction, and its heading is zero.
 type Tangent { origin: Point, heading: Point, handle_length: F64 }
 
-pub fn Fit.new(curve: Cubic, tolerance: F64) -> Fit {
+pub fn Fit.new(curve: Cubic, tolerance: F64, units: Units = :fractional) -> Fit {
   claim identical(result.curve, curve) and identical(result.tolerance, tolerance)
+  claim result.units == units
   claim identical(result.extent, extent_of(curve))
   claim result.start.is_from(curve.start, curve.first_handle, curve.second_handle, curve.end)
   claim result.end.is_from(curve.end, curve.second_handle, curve.first_handle, curve.start)
@@ -65,6 +72,7 @@ pub fn Fit.new(curve: Cubic, tolerance: F64) -> Fit {
   Fit {
     curve,
     tolerance,
+    units,
     error_limit: tolerance - rounding * tolerance - rounding * largest_coordinate(curve),
     extent,
     start: Tangent.at_start(curve),
@@ -91,10 +99,10 @@ pub fn Fit.piece_passes(self, count: Count, index: Size) -> Bool {
     @error_limit,
   )
 
-  claim result == (is_close and (count > 1 or @keeps_both_directions(drawn[0].handle)))
+  claim result == (is_close and @allows(drawn[index].handle, count, index))
 
   handle = @handle(count, index)
-  if count == 1 and not @keeps_both_directions(handle) { return false }
+  if not @allows(handle, count, index) { return false }
 
   start = if index == 0 { @curve.start } else { joint(@handle(count, index - 1), handle) }
   end = if index == count - 1 { @curve.end } else { joint(handle, @handle(count, index + 1)) }
@@ -105,7 +113,42 @@ fn Fit.part(self, count: Count, index: Size) -> Cubic {
   @curve.part(F64(index) / F64(count), F64(index + 1) / F64(count))
 }
 
+// Whether a handle meets the rules other than the tolerance.
+fn Fit.allows(self, handle: Point, count: Count, index: Size) -> Bool {
+  match @units {
+    :fractional => count > 1 or @keeps_both_directions(handle)
+    :whole => {
+      grid.is_in_range(handle)
+        and (index > 0 or @keeps_on_grid(@start, handle))
+        and (index < count - 1 or @keeps_on_grid(@end, handle))
+    }
+  }
+}
+
+fn Fit.keeps_on_grid(self, tangent: Tangent, handle: Point) -> Bool {
+  @extent == 0.0 or grid.keeps_heading(tangent.origin, tangent.heading, handle)
+}
+
 fn Fit.handle(self, count: Count, index: Size) -> Point {
+  match @units {
+    :fractional => @unrounded_handle(count, index)
+    :whole => @whole_handle(count, index)
+  }
+}
+
+// Rounding moves a handle by at most 0.71, and a step leaves an outer one at most 1 from where it
+// belongs. Together they move a curve by under 0.88, so enough pieces pass at a tolerance of 1.
+fn Fit.whole_handle(self, count: Count, index: Size) -> Point {
+  handle = grid.nearest(@unrounded_handle(count, index))
+
+  // A loose tolerance can move a short handle out past the grid's edge, for thousands of counts.
+  is_outside = not grid.is_in_range(handle)
+  if index == 0 and (is_outside or handle == @start.origin) { return @start.first_step() }
+  if index == count - 1 and (is_outside or handle == @end.origin) { return @end.first_step() }
+  handle
+}
+
+fn Fit.unrounded_handle(self, count: Count, index: Size) -> Point {
   if count == 1 { return @single_handle() }
   if index == 0 { return @end_handle(@start, count) }
   if index == count - 1 { return @end_handle(@end, count) }
@@ -193,6 +236,8 @@ fn Tangent.at_start(curve: Cubic) -> Tangent {
 }
 
 fn Tangent.at(self, distance: F64) -> Point { @origin + @heading * distance }
+
+fn Tangent.first_step(self) -> Point { grid.step_along(@origin, @heading) }
 
 fn Tangent.points_at(self, point: Point, slack: F64) -> Bool {
   claim result == is_ahead(point, @origin, @heading, slack)

@@ -111,6 +111,23 @@ pub fn expect_directions_kept(curve: Cubic, handles: [Point], tolerance: F64) {
   }
 }
 
+// Whether handles meet the ticket's rules for whole units, other than the tolerance.
+pub fn suits_truetype(curve: Cubic, handles: [Point]) -> Bool {
+  Cubic { start, first_handle, second_handle, end } = curve
+  handles.all(at => [at.x, at.y].all(n => n == n.floor() and -16384.0 <= n <= 16383.0))
+    and is_on_course(start, [first_handle, second_handle, end], handles[0])
+    and is_on_course(end, [second_handle, first_handle, start], handles[handles.size - 1])
+}
+
+fn is_on_course(endpoint: Point, others: [Point], handle: Point) -> Bool {
+  toward = tangent(endpoint, others) else return true
+  if handle == endpoint { return false }
+  if toward.x == 0.0 and handle.x != endpoint.x { return false }
+  if toward.y == 0.0 and handle.y != endpoint.y { return false }
+  angle = bearing(handle - endpoint) - bearing(toward)
+  angle.cos() > 0.0 and distance(handle, endpoint) * angle.sin().abs() <= 0.75
+}
+
 fn turn(endpoint: Point, others: [Point], handle: Point) -> F64 {
   toward = tangent(endpoint, others) else return 0.0
   expect handle != endpoint

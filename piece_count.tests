@@ -1,7 +1,10 @@
 import ./cubic as geometry { Cubic }
 import ./fit { finest_tolerance }
-import ./helpers { GridCubic, cubic, direction_error, peak_error, sampled_error, tangents_meet }
-import ./outline { point }
+import ./helpers {
+  GridCubic, cubic, direction_error, peak_error, sampled_error, suits_truetype, tangents_meet,
+}
+import random
+import ./outline { Point, point }
 
 fn count_for(curves: [Cubic], tolerance: F64) -> Count {
   smallest_count(curves.map(curve => Fit(curve, tolerance)))
@@ -62,4 +65,84 @@ test "a speck that's lost in rounding never raises another variant's count" (gri
   speck = cubic(p[0], p[1], p[2], p[3])
   (large, tolerance) = (quarter_circle(1e5), finest_tolerance(speck))
   expect count_for([speck, large], tolerance) == count_for([large], tolerance)
+}
+
+// Returns the count in whole units, having checked each curve's handles against the rules.
+fn checked_whole_count(curves: [Cubic], tolerance: F64) -> Count {
+  count = smallest_count(curves.map(curve => Fit(curve, tolerance, :whole)))
+  for curve in curves {
+    handles = Fit(curve, tolerance, :whole).handles(count)
+    expect suits_truetype(curve, handles)
+    expect sampled_error(curve, handles) <= tolerance
+  }
+
+  count
+}
+
+// Scales a curve, and rounds its endpoints but not its handles.
+fn resized(curve: Cubic, scale: F64) -> Cubic {
+  p = curve.points().map(corner => corner * scale)
+  cubic(p[0].map(F64.round), p[1], p[2], p[3].map(F64.round))
+}
+
+test "in whole units, no smaller count would do" (family: [GridCubic; 2], size: u8) {
+  scale = each(0.01, 0.13, 1.0, 7.3)
+  curves = [resized(family[0].cubic(), scale), resized(family[1].cramped(), scale)]
+  tolerance = each(1.0, 1.02.powi(size))
+  for fewer in 1..checked_whole_count(curves, tolerance) {
+    expect curves.any(curve => {
+      handles = Fit(curve, tolerance, :whole).handles(fewer)
+      not suits_truetype(curve, handles) or peak_error(curve, handles) > tolerance * 0.9999
+    })
+  }
+}
+
+test "whole units cost no pieces if plain rounding would do" (grid: GridCubic, size: u8) {
+  curve = resized(each(grid.cubic(), grid.cramped()), each(0.05, 0.3, 1.0, 7.3))
+  tolerance = each(1.0, 1.02.powi(size))
+  count = count_for([curve], tolerance)
+  rounded = Fit(curve, tolerance).handles(count).map(at => at.map(F64.round_half_ceiling))
+  if suits_truetype(curve, rounded) and peak_error(curve, rounded) < tolerance * 0.999 {
+    expect checked_whole_count([curve], tolerance) <= count
+    expect Fit(curve, tolerance, :whole).handles(count) == rounded
+  }
+}
+
+test "every curve in a tiny box is fitted in whole units, all at one count" {
+  set_time_limit(120s)
+  spots = [-1.0, -0.3, 0.0, 1e-320, 1.0]
+  handles = spots.flat_map(x => spots.map(y => point(x, y)))
+  end = each(point(0, 0), point(1, 0), point(-1, 1), point(1, 2))
+  curves = handles.flat_map(a => handles.map(b => cubic(point(0, 0), a, b, end)))
+  for curve in curves { _ = checked_whole_count([curve], 1.0) }
+  expect checked_whole_count(curves, 1.0) <= 4
+}
+
+fn near_an_edge(edit rng: random.Rng) -> Point {
+  spots = [-16384.0, -16383.6, -16383.0, 0.0, 16380.0, 16382.0, 16382.5, 16383.0]
+  point(spots[rng.below(spots.size)], spots[rng.below(spots.size)])
+}
+
+test "huge curves along the grid's edges are fitted inside it, many at a time" (seed: u8) {
+  set_time_limit(120s)
+  var rng = random.new(seed)
+  curves = List.filled_by(8, _ => {
+    p = List.filled_by(4, _ => near_an_edge(edit rng))
+    resized(cubic(p[0], p[1], p[2], p[3]), 1.0)
+  })
+
+  expect checked_whole_count(curves, each(1.0, 50.0, F64.max_value())) < 400
+}
+
+test "a loose tolerance doesn't push a short handle off the grid" {
+  curve = cubic(point(16382, 0), point(16383, 0), point(0, 9000), point(-16000, 9000))
+  expect checked_whole_count([each(curve, curve.reversed())], 1e5) <= 2
+}
+
+test "a single point stays one, whatever the count" {
+  spot = point(-7, 16383)
+  dot = cubic(spot, spot, spot, spot)
+  count = each(1, 2, 5)
+  expect checked_whole_count([dot], 1.0) == 1
+  expect Fit(dot, 1.0, :whole).handles(count) == List.filled(count, spot)
 }

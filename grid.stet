@@ -1,0 +1,35 @@
+// TrueType's grid of whole units.
+import ./outline { Point, point }
+
+pub const lowest = -16384
+pub const highest = 16383
+
+// This is 0.75 units, less an allowance for the rounding of floats.
+const max_drift = 0.75 - 1e-10
+
+// A NaN isn't in range.
+pub fn is_in_range(at: Point) -> Bool {
+  F64(lowest) <= at.x <= F64(highest) and F64(lowest) <= at.y <= F64(highest)
+}
+
+// Returns the nearest whole point, with halves going upward. It may be out of range.
+pub fn nearest(at: Point) -> Point { point(at.x.round_half_ceiling(), at.y.round_half_ceiling()) }
+
+// Returns the point that's one unit away, along the axis that's nearest to a heading. A diagonal
+// step could point better, but can be too far from the curve for a tolerance of 1.
+pub fn step_along(from: Point, heading: Point) -> Point {
+  if heading.x.abs() >= heading.y.abs() {
+    point(from.x + heading.x.sign(), from.y)
+  } else {
+    point(from.x, from.y + heading.y.sign())
+  }
+}
+
+// Whether a handle keeps an endpoint's direction, which is a unit vector, as whole units have to.
+pub fn keeps_heading(endpoint: Point, heading: Point, handle: Point) -> Bool {
+  if heading.x == 0.0 and handle.x != endpoint.x { return false }
+  if heading.y == 0.0 and handle.y != endpoint.y { return false }
+
+  offset = handle - endpoint
+  offset.dot(heading) > 0.0 and offset.cross(heading).abs() <= max_drift
+}
