@@ -12,6 +12,8 @@ pub fn is_in_range(at: Point) -> Bool {
   F64(lowest) <= at.x <= F64(highest) and F64(lowest) <= at.y <= F64(highest)
 }
 
+pub fn is_whole(at: Point) -> Bool { at.x == at.x.floor() and at.y == at.y.floor() }
+
 // Returns the nearest whole point, with halves going upward. It may be out of range.
 pub fn nearest(at: Point) -> Point { point(at.x.round_half_ceiling(), at.y.round_half_ceiling()) }
 
