@@ -1,7 +1,7 @@
 // Converts variants in which `first_problem` has found nothing wrong.
 import ./correspondence { all_correspond }
 import ./cubic { Cubic }
-import ./fit { Count, Fit }
+import ./fit { Count, Fit, Units }
 import ./outline { Contour, Outline, QuadraticContour, QuadraticOutline, QuadraticSegment }
 import ./piece_count { smallest_count }
 import ./promises {
@@ -9,20 +9,20 @@ import ./promises {
   keeps_outline, keeps_segment, passes_bound,
 }
 
-pub fn convert(variants: [Outline], tolerance: F64) -> List<QuadraticOutline> {
+pub fn convert(variants: [Outline], tolerance: F64, units: Units) -> List<QuadraticOutline> {
   proved require all_correspond(variants)
   claim result.size == variants.size
   claim every v in 0..variants.size { keeps_outline(variants[v], result[v]) }
   claim every v in 0..variants.size { can_blend(result[0], result[v]) }
-  claim every v in 0..variants.size { passes_bound(variants[v], result[v], tolerance) }
-  claim every v in 0..variants.size { has_fewest_pieces(variants, result[v], tolerance) }
+  claim every v in 0..variants.size { passes_bound(variants[v], result[v], tolerance, units) }
+  claim every v in 0..variants.size { has_fewest_pieces(variants, result[v], tolerance, units) }
 
   first = variants.first() else return []
 
   // The counts are chosen once for all the variants, by contour and then by segment.
   counts = List.filled_by(first.contours.size, contour => {
     List.filled_by(first.contours[contour].segments.size, segment => {
-      shared_count(variants, contour, segment, tolerance)
+      shared_count(variants, contour, segment, tolerance, units)
     })
   })
 
@@ -30,63 +30,86 @@ pub fn convert(variants: [Outline], tolerance: F64) -> List<QuadraticOutline> {
   prove every c in 0..counts.size {
     counts[c].size == first.contours[c].segments.size and every s in 0..counts[c].size {
       (every v in 0..variants.size {
-        if curve_at(variants[v], c, s) is some(curve) { is_enough(counts[c][s], curve, tolerance) }
-      }) and every fewer in 1..counts[c][s] { is_too_few(fewer, variants, c, s, tolerance) }
+        if curve_at(variants[v], c, s) is some(curve) {
+          is_enough(counts[c][s], curve, tolerance, units)
+        }
+      }) and every fewer in 1..counts[c][s] { is_too_few(fewer, variants, c, s, tolerance, units) }
     }
   }
 
-  variants.map(variant => convert_outline(variant, counts, tolerance))
+  variants.map(variant => convert_outline(variant, counts, tolerance, units))
 }
 
 // Returns the count for the curves at one place. If they aren't cubics, it's 1 and goes unused.
-fn shared_count(variants: [Outline], contour: Size, segment: Size, tolerance: F64) -> Count {
+fn shared_count(
+  variants: [Outline],
+  contour: Size,
+  segment: Size,
+  tolerance: F64,
+  units: Units,
+) -> Count {
   proved require every variant in variants {
     contour < variant.contours.size and segment < variant.contours[contour].segments.size
   }
 
   claim every variant in variants {
-    if curve_at(variant, contour, segment) is some(curve) { is_enough(result, curve, tolerance) }
+    if curve_at(variant, contour, segment) is some(curve) {
+      is_enough(result, curve, tolerance, units)
+    }
   }
 
-  claim every fewer in 1..result { is_too_few(fewer, variants, contour, segment, tolerance) }
+  claim every fewer in 1..result {
+    is_too_few(fewer, variants, contour, segment, tolerance, units)
+  }
 
   fits = variants.filter_map(variant => {
-    Fit(try Cubic.of_segment(variant.contours[contour], segment), tolerance)
+    Fit(try Cubic.of_segment(variant.contours[contour], segment), tolerance, units)
   })
 
   // This step makes the proof quicker and steadier.
   prove every fit in fits {
     any variant in variants {
-      curve_at(variant, contour, segment) is some(curve) and identical(fit, Fit(curve, tolerance))
+      curve_at(variant, contour, segment) is some(curve)
+        and identical(fit, Fit(curve, tolerance, units))
     }
   }
 
   smallest_count(fits)
 }
 
-fn convert_outline(outline: Outline, counts: [List<Count>], tolerance: F64) -> QuadraticOutline {
+fn convert_outline(
+  outline: Outline,
+  counts: [List<Count>],
+  tolerance: F64,
+  units: Units,
+) -> QuadraticOutline {
   proved require counts.size == outline.contours.size
   proved require every c, contour in outline.contours { counts[c].size == contour.segments.size }
   claim keeps_outline(outline, result)
   claim every c, contour in outline.contours {
-    follows_counts(contour, counts[c], result.contours[c], tolerance)
+    follows_counts(contour, counts[c], result.contours[c], tolerance, units)
   }
 
   QuadraticOutline {
     contours: List.filled_by(outline.contours.size, index => {
-      convert_contour(outline.contours[index], counts[index], tolerance)
+      convert_contour(outline.contours[index], counts[index], tolerance, units)
     }),
   }
 }
 
-fn convert_contour(contour: Contour, counts: [Count], tolerance: F64) -> QuadraticContour {
+fn convert_contour(
+  contour: Contour,
+  counts: [Count],
+  tolerance: F64,
+  units: Units,
+) -> QuadraticContour {
   proved require counts.size == contour.segments.size
-  claim keeps_contour(contour, result) and follows_counts(contour, counts, result, tolerance)
+  claim keeps_contour(contour, result) and follows_counts(contour, counts, result, tolerance, units)
 
   QuadraticContour {
     start: contour.start,
     segments: List.filled_by(contour.segments.size, index => {
-      convert_segment(contour, index, counts[index], tolerance)
+      convert_segment(contour, index, counts[index], tolerance, units)
     }),
     is_closed: contour.is_closed,
   }
@@ -97,25 +120,34 @@ fn convert_segment(
   index: Size,
   count: Count,
   tolerance: F64,
+  units: Units,
 ) -> QuadraticSegment {
   require index < contour.segments.size
   claim keeps_segment(contour.segments[index], result)
-  claim if curve_in(contour, index) is some(curve) { is_split(curve, count, result, tolerance) }
+  claim if curve_in(contour, index) is some(curve) {
+    is_split(curve, count, result, tolerance, units)
+  }
 
   match contour.segments[index] {
     :line(end) => :line(end)
     :quadratic(handles, end) => :quadratic(handles, end)
     :cubic(first_handle, second_handle, end) => {
       curve = Cubic { start: contour.start_of(index), first_handle, second_handle, end }
-      :quadratic(Fit(curve, tolerance).handles(count), end)
+      :quadratic(Fit(curve, tolerance, units).handles(count), end)
     }
   }
 }
 
-spec fn is_split(curve: Cubic, count: Count, segment: QuadraticSegment, tolerance: F64) -> Bool {
+spec fn is_split(
+  curve: Cubic,
+  count: Count,
+  segment: QuadraticSegment,
+  tolerance: F64,
+  units: Units,
+) -> Bool {
   segment is :quadratic(handles, _)
     and handles.size == count
-    and is_fitted(handles, curve, tolerance)
+    and is_fitted(handles, curve, tolerance, units)
 }
 
 spec fn follows_counts(
@@ -123,8 +155,9 @@ spec fn follows_counts(
   counts: [Count],
   after: QuadraticContour,
   tolerance: F64,
+  units: Units,
 ) -> Bool {
   counts.size == after.segments.size and every s, segment in after.segments {
-    if curve_in(before, s) is some(curve) { is_split(curve, counts[s], segment, tolerance) }
+    if curve_in(before, s) is some(curve) { is_split(curve, counts[s], segment, tolerance, units) }
   }
 }

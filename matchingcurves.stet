@@ -14,6 +14,8 @@ import ./promises {
   suits_floats,
 }
 import ./proofs/faithful { passing_is_faithful }
+import ./truetype
+import ./truetype_problems
 
 pub type Point = outline.Point
 pub type Handles = outline.Handles
@@ -28,6 +30,10 @@ pub type Kind = correspondence.Kind
 pub type Mismatch = correspondence.Mismatch
 pub type Place = problems.Place
 pub type Problem = problems.Problem
+pub type Coordinate = truetype.Coordinate
+pub type TrueTypePoint = truetype.TrueTypePoint
+pub type TrueTypeOutline = truetype.TrueTypeOutline
+pub type TrueTypeProblem = truetype_problems.TrueTypeProblem
 
 pub fn point(x: F64, y: F64) -> Point { outline.point(x, y) }
 
@@ -49,19 +55,21 @@ pub fn convert_all(variants: [Outline], tolerance: F64) -> List<QuadraticOutline
     every v in 0..variants.size {
       keeps_outline(variants[v], result[v])
         and can_blend(result[0], result[v])
-        and passes_bound(variants[v], result[v], tolerance)
-        and has_fewest_pieces(variants, result[v], tolerance)
+        and passes_bound(variants[v], result[v], tolerance, :fractional)
+        and has_fewest_pieces(variants, result[v], tolerance, :fractional)
     }
   }
 
   claim if succeeds {
-    every v in 0..variants.size { is_faithful(variants[v], result[v], tolerance) }
+    every v in 0..variants.size { is_faithful(variants[v], result[v], tolerance, :fractional) }
   }
 
   if problems.first_problem(variants, tolerance) is some(problem) { fail problem }
-  converted = conversion.convert(variants, tolerance)
-  prove every v in 0..variants.size { is_faithful(variants[v], converted[v], tolerance) } by {
-    passing_is_faithful(variants[v], converted[v], tolerance)
+  converted = conversion.convert(variants, tolerance, :fractional)
+  prove every v in 0..variants.size {
+    is_faithful(variants[v], converted[v], tolerance, :fractional)
+  } by {
+    passing_is_faithful(variants[v], converted[v], tolerance, :fractional)
   }
 
   converted
@@ -72,13 +80,25 @@ pub fn convert(shape: Outline, tolerance: F64) -> QuadraticOutline fails Problem
   claim succeeds == (is_usable(tolerance) and suits_floats(shape, tolerance))
   claim if fails problem { is_first_problem(problem, [shape], tolerance) }
   claim if succeeds {
-    keeps_outline(shape, result) and passes_bound(shape, result, tolerance)
+    keeps_outline(shape, result) and passes_bound(shape, result, tolerance, :fractional)
   }
 
-  claim if succeeds { has_fewest_pieces([shape], result, tolerance) }
-  claim if succeeds { is_faithful(shape, result, tolerance) }
+  claim if succeeds { has_fewest_pieces([shape], result, tolerance, :fractional) }
+  claim if succeeds { is_faithful(shape, result, tolerance, :fractional) }
 
   convert_all([shape], tolerance)[0]
+}
+
+// Converts the variants of a shape to points in whole units, which are ready to write into a font.
+// The tolerance holds of those very points. Reversing gives the opposite winding, and keeps each
+// contour's first point.
+pub fn convert_to_truetype(
+  variants: [Outline],
+  tolerance: F64,
+  is_reversed: Bool,
+) -> List<TrueTypeOutline> fails TrueTypeProblem {
+  if truetype_problems.first_problem(variants, tolerance) is some(problem) { fail problem }
+  truetype.list_points(conversion.convert(variants, tolerance, :whole), is_reversed)
 }
 
 // Puts a quadratic segment's implied joints back, for a format such as SVG that needs every one.

@@ -1,5 +1,6 @@
 import ./helpers {
   GridCubic, GridPoint, cubic, direction_error, distance, expect_directions_kept, sampled_error,
+  suits_truetype,
 }
 
 // A quarter of a disk.
@@ -126,6 +127,62 @@ test "any family comes back compatible and faithful" (family: List<MovingContour
     expect shape.contours.size == family.size
     for c, contour in shape.contours {
       expect_faithful(variants[v].contours[c], contour, tolerance)
+    }
+  }
+}
+
+// Reads a contour back from TrueType points, which have to end with the last segment's end.
+fn expect_points_follow(original: Contour, points: [TrueTypePoint], tolerance: F64) {
+  positions = points.map(at => point(F64(at.x), F64(at.y)))
+  expect points[0].is_on_curve and positions[0] == original.start
+  var from = 0
+  for segment in original.segments {
+    var to = from + 1
+    while not points[to].is_on_curve { to += 1 }
+    handles = positions[from + 1..to]
+    expect positions[to] == segment.end()
+    match segment {
+      :line(_) => expect handles.is_empty()
+      :quadratic(kept, _) => expect handles == kept
+      :cubic(a, b, end) => {
+        curve = cubic(positions[from], a, b, end)
+        expect suits_truetype(curve, handles) and sampled_error(curve, handles) <= tolerance
+      }
+    }
+
+    from = to
+  }
+
+  expect from == points.size - 1
+}
+
+test "any family's TrueType points pair up, and follow it" (family: List<MovingContour>, size: u8) {
+  var variants = variants_of(family)
+
+  // Some variants, or all of them, are made to end at their starts.
+  returning = each(0, 2, 3)
+  for v in 0..3 {
+    for edit contour in variants[v].contours {
+      contour.is_closed = true
+      if v < returning and contour.segments.last() is some(last) { contour.start = last.end() }
+    }
+  }
+
+  tolerance = each(1.0, 1.02.powi(size))
+  forward = convert_to_truetype(variants, tolerance, false)
+  backward = convert_to_truetype(variants, tolerance, true)
+  expect forward.size == 3 and backward.size == 3
+  for v, shape in forward {
+    expect shape.contours.size == family.size and backward[v].contours.size == family.size
+    for c, points in shape.contours {
+      expect points.map(at => at.is_on_curve) == forward[0].contours[c].map(at => at.is_on_curve)
+      expect backward[v].contours[c] == points[..1] + points[1..].reversed()
+      is_implied = variants.all(other => {
+        other.contours[c].segments.last() is some(last) and last.end() == other.contours[c].start
+      })
+
+      in_full = points + points[..if is_implied { 1 } else { 0 }]
+      expect_points_follow(variants[v].contours[c], in_full, tolerance)
     }
   }
 }

@@ -1,6 +1,6 @@
 // What a conversion promises, in the terms that its claims use. None of this is compiled.
 import ./cubic { Cubic }
-import ./fit { Count, Fit }
+import ./fit { Count, Fit, Units }
 import ./outline {
   Contour, Handles, Outline, Point, QuadraticContour, QuadraticOutline, QuadraticSegment, Segment,
 }
@@ -85,27 +85,37 @@ pub spec fn handle_count(segment: QuadraticSegment) -> Int {
 }
 
 // Every cubic is replaced by the handles for a count that passes the error bound.
-pub spec fn passes_bound(before: Outline, after: QuadraticOutline, tolerance: F64) -> Bool {
+pub spec fn passes_bound(
+  before: Outline,
+  after: QuadraticOutline,
+  tolerance: F64,
+  units: Units,
+) -> Bool {
   every c in 0..before.contours.size {
     every s in 0..before.contours[c].segments.size {
       if curve_at(before, c, s) is some(curve) {
         segment_at(after, c, s) is some(:quadratic(handles, _))
-          and is_fitted(handles, curve, tolerance)
-          and is_enough(handles.size, curve, tolerance)
+          and is_fitted(handles, curve, tolerance, units)
+          and is_enough(handles.size, curve, tolerance, units)
       }
     }
   }
 }
 
 // What `passes_bound` means for the shapes, in terms that owe nothing to the package's own check.
-pub spec fn is_faithful(before: Outline, after: QuadraticOutline, tolerance: F64) -> Bool {
+pub spec fn is_faithful(
+  before: Outline,
+  after: QuadraticOutline,
+  tolerance: F64,
+  units: Units,
+) -> Bool {
   opaque
   every c in 0..before.contours.size {
     every s in 0..before.contours[c].segments.size {
       if curve_at(before, c, s) is some(curve) {
         segment_at(after, c, s) is some(:quadratic(handles, _))
           and stays_close(curve, handles, tolerance)
-          and keeps_directions(curve, handles, tolerance)
+          and if units is :fractional { keeps_directions(curve, handles, tolerance) }
       }
     }
   }
@@ -190,12 +200,13 @@ pub spec fn has_fewest_pieces(
   variants: [Outline],
   after: QuadraticOutline,
   tolerance: F64,
+  units: Units,
 ) -> Bool {
   every c in 0..after.contours.size {
     every s in 0..after.contours[c].segments.size {
       if variants.size > 0 and curve_at(variants[0], c, s) is not none {
         every fewer in 1..handle_count(after.contours[c].segments[s]) {
-          is_too_few(fewer, variants, c, s, tolerance)
+          is_too_few(fewer, variants, c, s, tolerance, units)
         }
       }
     }
@@ -208,20 +219,21 @@ pub spec fn is_too_few(
   c: Size,
   s: Size,
   tolerance: F64,
+  units: Units,
 ) -> Bool {
   any variant in variants {
-    curve_at(variant, c, s) is some(curve) and not is_enough(count, curve, tolerance)
+    curve_at(variant, c, s) is some(curve) and not is_enough(count, curve, tolerance, units)
   }
 }
 
-pub spec fn is_enough(count: Count, curve: Cubic, tolerance: F64) -> Bool {
+pub spec fn is_enough(count: Count, curve: Cubic, tolerance: F64, units: Units) -> Bool {
   opaque
-  passes(Fit(curve, tolerance), count)
+  passes(Fit(curve, tolerance, units), count)
 }
 
-pub spec fn is_fitted(handles: Handles, curve: Cubic, tolerance: F64) -> Bool {
+pub spec fn is_fitted(handles: Handles, curve: Cubic, tolerance: F64, units: Units) -> Bool {
   opaque
-  identical(handles, Fit(curve, tolerance).handles(handles.size))
+  identical(handles, Fit(curve, tolerance, units).handles(handles.size))
 }
 
 // A piece ends midway to the next handle, unless it's the last one.

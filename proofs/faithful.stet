@@ -1,30 +1,38 @@
 // Carries what's proved of one fitted curve over to a whole outline.
 import ../cubic { Cubic }
-import ../fit { passing_keeps_directions, passing_piece_is_close }
+import ../fit { Units, passing_keeps_directions, passing_piece_is_close }
 import ../outline { Handles, Outline, QuadraticOutline }
 import ../promises {
   curve_at, is_close_at, is_enough, is_faithful, is_fitted, is_ordinary, keeps_directions,
   passes_bound, stays_close,
 }
 
-pub proof fn passing_is_faithful(before: Outline, after: QuadraticOutline, tolerance: F64) {
-  require passes_bound(before, after, tolerance)
-  claim is_faithful(before, after, tolerance)
+pub proof fn passing_is_faithful(
+  before: Outline,
+  after: QuadraticOutline,
+  tolerance: F64,
+  units: Units,
+) {
+  require passes_bound(before, after, tolerance, units)
+  claim is_faithful(before, after, tolerance, units)
 
   prove every curve: Cubic {
     every handles: Handles {
-      if is_fitted(handles, curve, tolerance) and is_enough(handles.size, curve, tolerance) {
-        stays_close(curve, handles, tolerance) and keeps_directions(curve, handles, tolerance)
+      if is_fitted(handles, curve, tolerance, units)
+          and is_enough(handles.size, curve, tolerance, units) {
+        stays_close(curve, handles, tolerance)
+          and if units is :fractional { keeps_directions(curve, handles, tolerance) }
       }
     }
   } by {
-    passing_stays_close(curve, handles, tolerance)
-    passing_keeps_directions(curve, tolerance, handles.size)
+    passing_stays_close(curve, handles, tolerance, units)
+    if units is :fractional { passing_keeps_directions(curve, tolerance, handles.size) }
   }
 }
 
-proof fn passing_stays_close(curve: Cubic, handles: Handles, tolerance: F64) {
-  require is_fitted(handles, curve, tolerance), is_enough(handles.size, curve, tolerance)
+proof fn passing_stays_close(curve: Cubic, handles: Handles, tolerance: F64, units: Units) {
+  require is_fitted(handles, curve, tolerance, units),
+    is_enough(handles.size, curve, tolerance, units)
   claim stays_close(curve, handles, tolerance)
 
   if is_ordinary(curve, tolerance) {
@@ -33,7 +41,7 @@ proof fn passing_stays_close(curve: Cubic, handles: Handles, tolerance: F64) {
         if 0.0 <= t <= 1.0 { is_close_at(curve, handles, index, t, tolerance) }
       }
     } by {
-      passing_piece_is_close(curve, tolerance, handles.size, index, t)
+      passing_piece_is_close(curve, tolerance, units, handles.size, index, t)
     }
   }
 }

@@ -10,22 +10,23 @@ import ./disk { nudge }
 pub proof fn passing_piece_is_close(
   curve: Cubic,
   tolerance: F64,
+  units: Units,
   count: Count,
   index: Size,
   t: F64,
 ) {
   require is_ordinary(curve, tolerance), index < count, 0.0 <= t <= 1.0
-  require Fit(curve, tolerance).piece_passes(count, index)
-  claim is_close_at(curve, Fit(curve, tolerance).handles(count), index, t, tolerance)
+  require Fit(curve, tolerance, units).piece_passes(count, index)
+  claim is_close_at(curve, Fit(curve, tolerance, units).handles(count), index, t, tolerance)
 
-  fit = Fit(curve, tolerance)
+  fit = Fit(curve, tolerance, units)
   handles = fit.handles(count)
   start = if index == 0 { curve.start } else { piece_end(handles, index - 1, curve.end) }
   end = piece_end(handles, index, curve.end)
   (from, to) = (F64(index) / F64(count), F64(index + 1) / F64(count))
   is_fraction(index, count)
   is_fraction(index + 1, count)
-  limit_is_nearly_tolerance(curve, tolerance)
+  limit_is_nearly_tolerance(curve, tolerance, units)
   quadratic_is_close(curve, from, to, start, handles[index], end, fit.error_limit, tolerance, t)
 }
 
@@ -34,9 +35,9 @@ proof fn is_fraction(index: Size, count: Count) {
   claim 0.0 <= F64(index) / F64(count) <= 1.0
 }
 
-proof fn limit_is_nearly_tolerance(curve: Cubic, tolerance: F64) {
+proof fn limit_is_nearly_tolerance(curve: Cubic, tolerance: F64, units: Units) {
   require is_ordinary(curve, tolerance)
-  claim 0.99 * tolerance <= Fit(curve, tolerance).error_limit <= tolerance
+  claim 0.99 * tolerance <= Fit(curve, tolerance, units).error_limit <= tolerance
 
   prove 1e-5 <= 1e6 * tolerance <= 1e17
   prove fits_in_box(curve, 1e300)

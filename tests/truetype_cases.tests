@@ -1,0 +1,114 @@
+// The ticket's cases, through the public call.
+import matchingcurves {
+  Contour, Outline, Place, Point, Segment, TrueTypePoint, convert_to_truetype, point,
+}
+import ../helpers { cubic, peak_error }
+
+fn on(x: Int, y: Int) -> TrueTypePoint { TrueTypePoint { x, y, is_on_curve: true } }
+fn off(x: Int, y: Int) -> TrueTypePoint { TrueTypePoint { x, y, is_on_curve: false } }
+
+fn shape(start: Point, segments: [Segment], is_closed: Bool = true) -> Outline {
+  Outline { contours: [Contour { start, segments, is_closed }] }
+}
+
+fn points_of(
+  only: Outline,
+  tolerance: F64 = 1.0,
+  is_reversed: Bool = false,
+) -> List<TrueTypePoint> {
+  convert_to_truetype([only], tolerance, is_reversed)[0].contours[0]
+}
+
+// Returns one cubic's handles, having checked its endpoints and its error.
+fn handles_for(start: Point, a: Point, b: Point, end: Point, tolerance: F64 = 1.0) -> List<Point> {
+  points = points_of(shape(start, [:cubic(a, b, end)]), tolerance)
+  (positions, last) = (points.map(at => point(F64(at.x), F64(at.y))), points.size - 1)
+  expect positions[0] == start and positions[last] == end
+  for i, at in points { expect at.is_on_curve == (i == 0 or i == last) }
+  expect peak_error(cubic(start, a, b, end), positions[1..last]) <= tolerance
+  positions[1..last]
+}
+
+fn fin(last: Point) -> Outline {
+  curve = Segment.cubic(point(0, 200), point(100, 300), point(300, 300))
+  shape(point(0, 0), [curve, :line(point(300, 0)), :line(last)])
+}
+
+test "a last point that repeats the start is left out, and reversing keeps the first" {
+  expect points_of(fin(point(0, 0))) == [on(0, 0), off(0, 300), on(300, 300), on(300, 0)]
+  expect points_of(fin(point(0, 0)), is_reversed: true)
+    == [on(0, 0), on(300, 0), on(300, 300), off(0, 300)]
+}
+
+test "all variants keep the last point if any of them needs it" {
+  both = convert_to_truetype([fin(point(0, 0)), fin(point(10, 0))], 1.0, false)
+  expect both[0].contours == [[on(0, 0), off(0, 300), on(300, 300), on(300, 0), on(0, 0)]]
+  expect both[1].contours == [[on(0, 0), off(0, 300), on(300, 300), on(300, 0), on(10, 0)]]
+}
+
+test "handles that rounding would put too far off aren't used" {
+  (start, a, b, end) = (point(360, 0), point(360, 11), point(198, 20), point(0, 20))
+  unrounded = matchingcurves.convert(shape(start, [:cubic(a, b, end)]), 1.0)
+  :quadratic(plain, _) = unrounded.contours[0].segments[0] else panic("a cubic became a line")
+  rounded = plain.map(at => at.map(F64.round_half_ceiling))
+  expect rounded.size == 3 and peak_error(cubic(start, a, b, end), rounded) > 1.15
+
+  handles = handles_for(start, a, b, end)
+  (first, last) = (handles[0], handles[handles.size - 1])
+  expect first.x == 360.0 and first.y > 0.0 and last.y == 20.0 and last.x > 0.0
+}
+
+test "a handle isn't rounded onto its endpoint" {
+  first = handles_for(point(0, 0), point(0, 0), point(100, 0), point(300, 200))[0]
+  expect first.y == 0.0 and first.x >= 1.0
+}
+
+test "a lone handle that's out of range gives way to two" {
+  expect handles_for(point(16100, 0), point(16300, 100), point(16300, 200), point(16100, 300))
+    == [point(16250, 75), point(16250, 225)]
+}
+
+test "a cubic's handles may be fractional, but its end may not" {
+  (start, a, b) = (point(0, 0), point(0, 80.25), point(100, 80.25))
+  arches = [100.0, 100.5, 16384.5].map(x => shape(start, [:cubic(a, b, point(x, 0))]))
+  expect handles_for(start, a, b, point(100, 0), 4.0).size == 2
+  expect points_of(arches[1], 4.0) fails :not_whole(Place { variant: 0, contour: 0, segment: 0 })
+  expect points_of(arches[2], 4.0) fails :out_of_range(Place { variant: 0, contour: 0, segment: 0 })
+  for arch in arches { expect points_of(arch, 0.99) fails :bad_tolerance(_) }
+}
+
+test "an open contour is refused, after its points" {
+  hooks =
+    [10.0, 10.5].map(y => shape(point(0, 0), [:line(point(10, 0)), :line(point(10, y))], false))
+  expect points_of(hooks[0]) fails :open_contour(Place { variant: 0, contour: 0, segment: 2 })
+  expect points_of(hooks[1]) fails :not_whole(Place { variant: 0, contour: 0, segment: 1 })
+}
+
+test "a lone start and a quadratic keep their points" {
+  expect points_of(shape(point(-16384, 16383), []), 1.0, each(false, true)) == [on(-16384, 16383)]
+  expect points_of(shape(point(0, 0), [:quadratic([point(0, 11), point(21, 10)], point(20, 0))]))
+    == [on(0, 0), off(0, 11), off(21, 10), on(20, 0)]
+}
+
+test "no variants, or no contours, give empty lists" {
+  expect convert_to_truetype([], 1.0, true).is_empty()
+  blank = Outline { contours: [] }
+  expect convert_to_truetype([blank, blank], 1.0, true).map(one => one.contours.size) == [0, 0]
+}
+
+test "a contour that ends with a curve to its start ends with a handle" {
+  loop_back = shape(point(0, 0), [:line(point(9, 0)), :quadratic([point(9, 9)], point(-0.0, 0))])
+  expect points_of(loop_back) == [on(0, 0), on(9, 0), off(9, 9)]
+  expect points_of(loop_back, is_reversed: true) == [on(0, 0), off(9, 9), on(9, 0)]
+}
+
+test "only one repeat of the start is left out, and no endpoint that's between two handles" {
+  home = Segment.line(point(0, 0))
+  expect points_of(shape(point(0, 0), [home, home])) == [on(0, 0), on(0, 0)]
+  humps: List<Segment> = [
+    :quadratic([point(0, 4)], point(4, 4)),
+    :quadratic([point(8, 4)], point(8, 0)),
+  ]
+  expect points_of(shape(point(0, 0), humps))
+    == [on(0, 0), off(0, 4), on(4, 4), off(8, 4), on(8, 0)]
+}

@@ -1,0 +1,60 @@
+// Lists the points of outlines that are already in whole units, as a TrueType font holds them.
+import ./grid { highest, lowest }
+import ./outline { Point, QuadraticContour, QuadraticOutline }
+import ./promises { can_blend }
+
+pub type Coordinate = Int where lowest <= it <= highest
+
+// Two neighbors that are both off the curve imply a joint midway between them.
+pub data TrueTypePoint { x: Coordinate, y: Coordinate, is_on_curve: Bool }
+
+// Each contour is closed, and its first point is on the curve.
+pub data TrueTypeOutline { contours: List<List<TrueTypePoint>> }
+
+pub fn list_points(variants: [QuadraticOutline], is_reversed: Bool) -> List<TrueTypeOutline> {
+  proved require every v in 0..variants.size { can_blend(variants[0], variants[v]) }
+
+  first = variants.first() else return []
+
+  // This is decided once for all the variants, so that their points still pair up.
+  drops_last = List.filled_by(first.contours.size, c => {
+    variants.all(variant => repeats_start(variant.contours[c]))
+  })
+
+  variants.map(variant => TrueTypeOutline {
+    contours: List.filled_by(variant.contours.size, c => {
+      contour_points(variant.contours[c], drops_last[c], is_reversed)
+    }),
+  })
+}
+
+fn repeats_start(contour: QuadraticContour) -> Bool {
+  contour.segments.last() is some(last) and last.end() == contour.start
+}
+
+fn contour_points(
+  contour: QuadraticContour,
+  drops_last: Bool,
+  is_reversed: Bool,
+) -> List<TrueTypePoint> {
+  var points: List<TrueTypePoint> = [TrueTypePoint(contour.start, true)]
+  for segment in contour.segments {
+    if segment is :quadratic(handles, _) {
+      for handle in handles { points.push(TrueTypePoint(handle, false)) }
+    }
+
+    points.push(TrueTypePoint(segment.end(), true))
+  }
+
+  if drops_last { _ = points.pop() }
+  if is_reversed { points[1..].reverse() }
+  points
+}
+
+fn TrueTypePoint.new(at: Point, is_on_curve: Bool) -> TrueTypePoint {
+  TrueTypePoint { x: coordinate(at.x), y: coordinate(at.y), is_on_curve }
+}
+
+fn coordinate(value: F64) -> Coordinate {
+  value.to_int(lowest, highest) else panic("a point that was checked is off the grid")
+}
