@@ -1,15 +1,20 @@
-// Converts a family the size of a large font, and a few curves at nearly the finest tolerance.
+// Converts a family the size of a large font, and a few curves at nearly the finest tolerance. Then
+// it makes TrueType points of such a family, and of many variants that span the whole grid.
 import matchingcurves { Contour, Outline, Point, QuadraticOutline, Segment, point }
 import random
 
-fn scatter(edit rng: random.Rng) -> Point { point(rng.float(), rng.float()) * 1000.0 }
+fn anywhere(edit rng: random.Rng) -> Point { point(rng.float(), rng.float()) * 1000.0 }
 
-fn scribble(edit rng: random.Rng, contour_count: Size, curves_each: Size) -> Outline {
+fn on_whole_units(edit rng: random.Rng) -> Point { anywhere(edit rng).map(F64.floor) }
+
+fn across_the_grid(edit rng: random.Rng) -> Point {
+  point(F64(rng.below(32768) - 16384), F64(rng.below(32768) - 16384))
+}
+
+fn scribble(contour_count: Size, curves_each: Size, scatter: fn() -> Point) -> Outline {
   contours = List.filled_by(contour_count, _ => Contour {
-    start: scatter(edit rng),
-    segments: List.filled_by(curves_each, _ => {
-      Segment.cubic(scatter(edit rng), scatter(edit rng), scatter(edit rng))
-    }),
+    start: scatter(),
+    segments: List.filled_by(curves_each, _ => Segment.cubic(scatter(), scatter(), scatter())),
   })
 
   Outline { contours }
@@ -34,8 +39,22 @@ fn convert_and_report(variants: [Outline], tolerance: F64) {
   )
 }
 
+fn list_and_report(variants: [Outline]) {
+  start = Clock.monotonic()
+  listed = matchingcurves.convert_to_truetype(variants, 1.0, true)
+  elapsed = Clock.monotonic() - start
+  flags = listed.map(shape => shape.contours.map(points => points.map(at => at.is_on_curve)))
+  if flags.any(other => other != flags[0]) { panic("the variants don't match") }
+  Console.print(
+    "{variants.size} variants of {variants[0].contours.sum(contour => contour.segments.size)} "
+      + "curves, in whole units: {flags[0].sum(points => points.size)} points each, in {elapsed}"
+  )
+}
+
 fn main() {
   var rng = random.new(1)
-  convert_and_report(List.filled_by(4, _ => scribble(edit rng, 10_000, 10)), 1.0)
-  convert_and_report(List.filled_by(4, _ => scribble(edit rng, 1, 10)), 1e-10)
+  convert_and_report(List.filled_by(4, _ => scribble(10_000, 10, () => anywhere(edit rng))), 1.0)
+  convert_and_report(List.filled_by(4, _ => scribble(1, 10, () => anywhere(edit rng))), 1e-10)
+  list_and_report(List.filled_by(4, _ => scribble(10_000, 10, () => on_whole_units(edit rng))))
+  list_and_report(List.filled_by(500, _ => scribble(10, 10, () => across_the_grid(edit rng))))
 }
