@@ -15,7 +15,7 @@ import ./promises {
 }
 import ./proofs/faithful { passing_is_faithful }
 import ./truetype
-import ./truetype_problems
+import ./truetype_problems { is_acceptable, is_first_refusal }
 
 pub type Point = outline.Point
 pub type Handles = outline.Handles
@@ -97,6 +97,9 @@ pub fn convert_to_truetype(
   tolerance: F64,
   is_reversed: Bool,
 ) -> List<TrueTypeOutline> fails TrueTypeProblem {
+  claim succeeds == is_acceptable(variants, tolerance)
+  claim if fails problem { is_first_refusal(problem, variants, tolerance) }
+
   if truetype_problems.first_problem(variants, tolerance) is some(problem) { fail problem }
   truetype.list_points(conversion.convert(variants, tolerance, :whole), is_reversed)
 }

@@ -12,24 +12,39 @@ pub data TrueTypePoint { x: Coordinate, y: Coordinate, is_on_curve: Bool }
 pub data TrueTypeOutline { contours: List<List<TrueTypePoint>> }
 
 pub fn list_points(variants: [QuadraticOutline], is_reversed: Bool) -> List<TrueTypeOutline> {
-  proved require every v in 0..variants.size { can_blend(variants[0], variants[v]) }
+  proved require every variant in variants { can_blend(variants[0], variant) }
 
   first = variants.first() else return []
 
   // This is decided once for all the variants, so that their points still pair up.
-  drops_last = List.filled_by(first.contours.size, c => {
-    variants.all(variant => repeats_start(variant.contours[c]))
-  })
+  drops_last = List.filled_by(first.contours.size, c => all_repeat_start(variants, c))
+  variants.map(variant => outline_points(variant, drops_last, is_reversed))
+}
 
-  variants.map(variant => TrueTypeOutline {
-    contours: List.filled_by(variant.contours.size, c => {
-      contour_points(variant.contours[c], drops_last[c], is_reversed)
-    }),
+fn all_repeat_start(variants: [QuadraticOutline], c: Size) -> Bool {
+  proved require every variant in variants { c < variant.contours.size }
+
+  variants.all(variant => {
+    contour = variant.contours[c]
+    contour.segments.last() is some(last) and last.end() == contour.start
   })
 }
 
-fn repeats_start(contour: QuadraticContour) -> Bool {
-  contour.segments.last() is some(last) and last.end() == contour.start
+fn outline_points(
+  outline: QuadraticOutline,
+  drops_last: [Bool],
+  is_reversed: Bool,
+) -> TrueTypeOutline {
+  proved require drops_last.size == outline.contours.size
+  proved require every c, contour in outline.contours {
+    if drops_last[c] { contour.segments.size > 0 }
+  }
+
+  TrueTypeOutline {
+    contours: List.filled_by(outline.contours.size, c => {
+      contour_points(outline.contours[c], drops_last[c], is_reversed)
+    }),
+  }
 }
 
 fn contour_points(
@@ -37,8 +52,12 @@ fn contour_points(
   drops_last: Bool,
   is_reversed: Bool,
 ) -> List<TrueTypePoint> {
+  proved require if drops_last { contour.segments.size > 0 }
+
   var points: List<TrueTypePoint> = [TrueTypePoint(contour.start, true)]
-  for segment in contour.segments {
+  for s, segment in contour.segments {
+    invariant points.size > s
+
     if segment is :quadratic(handles, _) {
       for handle in handles { points.push(TrueTypePoint(handle, false)) }
     }

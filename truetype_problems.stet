@@ -1,8 +1,12 @@
 // The reasons for refusing to make TrueType points.
-import ./correspondence { Mismatch, first_mismatch }
+import ./correspondence { Mismatch, all_correspond, first_mismatch, is_first_mismatch }
 import ./grid { highest, is_in_range, is_whole, lowest }
 import ./outline { Contour, Outline, Segment }
 import ./problems { Place }
+import ./truetype_promises {
+  contour_suits_grid, has_no_fraction, is_in_bounds, segment_suits_grid, stays_in_bounds,
+  suits_grid, suits_whole_units,
+}
 
 pub type TrueTypeProblem =
   | bad_tolerance(F64)  // It isn't a finite number of at least 1.
@@ -13,6 +17,9 @@ pub type TrueTypeProblem =
 
 // Returns what's wrong with a request, if anything is.
 pub fn first_problem(variants: [Outline], tolerance: F64) -> TrueTypeProblem? {
+  claim (result is none) == is_acceptable(variants, tolerance)
+  claim if result is some(problem) { is_first_refusal(problem, variants, tolerance) }
+
   if not (tolerance.is_finite() and tolerance >= 1.0) { return :bad_tolerance(tolerance) }
   if first_mismatch(variants) is some(mismatch) { return :mismatch(mismatch) }
   for v, variant in variants {
@@ -25,6 +32,14 @@ pub fn first_problem(variants: [Outline], tolerance: F64) -> TrueTypeProblem? {
 }
 
 fn contour_problem(contour: Contour, variant: Size, index: Size) -> TrueTypeProblem? {
+  claim (result is none) == contour_suits_grid(contour)
+  claim if result is some(problem) {
+    place_of(problem) is some(at)
+      and at.variant == variant
+      and at.contour == index
+      and is_first_in_contour(problem, contour, at.segment)
+  }
+
   first = Place { variant, contour: index, segment: 0 }
   if not is_in_range(contour.start) { return :out_of_range(first) }
   if not is_whole(contour.start) { return :not_whole(first) }
@@ -62,5 +77,51 @@ pub TrueTypeProblem is Shown {
       :not_whole(place) => "{place} has a start, an end or a quadratic's handle that isn't whole"
       :open_contour(place) => "{place} is the end of an open contour, which TrueType can't hold"
     }
+  }
+}
+
+pub spec fn is_acceptable(variants: [Outline], tolerance: F64) -> Bool {
+  suits_whole_units(tolerance)
+    and all_correspond(variants)
+    and every variant in variants { suits_grid(variant) }
+}
+
+// The request really has this problem, and has none that's due to be reported before it.
+pub spec fn is_first_refusal(
+  problem: TrueTypeProblem,
+  variants: [Outline],
+  tolerance: F64,
+) -> Bool {
+  if not suits_whole_units(tolerance) {
+    return problem is :bad_tolerance(given) and identical(given, tolerance)
+  }
+
+  if not all_correspond(variants) {
+    return problem is :mismatch(named) and is_first_mismatch(named, variants)
+  }
+
+  place = place_of(problem) else return false
+  outline = variants.get(place.variant) else return false
+  contour = outline.contours.get(place.contour) else return false
+  (every v in 0..place.variant { suits_grid(variants[v]) })
+    and (every c in 0..place.contour { contour_suits_grid(outline.contours[c]) })
+    and is_first_in_contour(problem, contour, place.segment)
+}
+
+spec fn is_first_in_contour(problem: TrueTypeProblem, contour: Contour, s: Size) -> Bool {
+  if not is_in_bounds(contour.start) { return s == 0 and problem is :out_of_range(_) }
+  if not has_no_fraction(contour.start) { return s == 0 and problem is :not_whole(_) }
+  if s > contour.segments.size { return false }
+  if any earlier in 0..s { not segment_suits_grid(contour.segments[earlier]) } { return false }
+  segment =
+    contour.segments.get(s) else return problem is :open_contour(_) and not contour.is_closed
+  if not stays_in_bounds(segment) { return problem is :out_of_range(_) }
+  problem is :not_whole(_) and not segment_suits_grid(segment)
+}
+
+spec fn place_of(problem: TrueTypeProblem) -> Place? {
+  match problem {
+    :out_of_range(place) | :not_whole(place) | :open_contour(place) => place
+    :bad_tolerance(_) | :mismatch(_) => none
   }
 }

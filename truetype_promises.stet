@@ -1,0 +1,41 @@
+// What TrueType points promise, in the terms that their claims use. None of this is compiled.
+import ./outline { Contour, Outline, Point, Segment }
+
+pub spec fn suits_whole_units(tolerance: F64) -> Bool { 1.0 <= tolerance < F64.infinity() }
+
+pub spec fn is_in_bounds(at: Point) -> Bool {
+  -16384.0 <= at.x <= 16383.0 and -16384.0 <= at.y <= 16383.0
+}
+
+pub spec fn has_no_fraction(at: Point) -> Bool { at.x.floor() == at.x and at.y.floor() == at.y }
+
+pub spec fn is_on_grid(at: Point) -> Bool { is_in_bounds(at) and has_no_fraction(at) }
+
+// Every contour is closed, every point is in range, and all but a cubic's handles are whole.
+pub spec fn suits_grid(outline: Outline) -> Bool {
+  every contour in outline.contours { contour_suits_grid(contour) }
+}
+
+pub spec fn contour_suits_grid(contour: Contour) -> Bool {
+  contour.is_closed
+    and is_on_grid(contour.start)
+    and every segment in contour.segments { segment_suits_grid(segment) }
+}
+
+pub spec fn segment_suits_grid(segment: Segment) -> Bool {
+  match segment {
+    :line(end) => is_on_grid(end)
+    :quadratic(handles, end) => is_on_grid(end) and every handle in handles { is_on_grid(handle) }
+    :cubic(first, second, end) => is_in_bounds(first) and is_in_bounds(second) and is_on_grid(end)
+  }
+}
+
+pub spec fn stays_in_bounds(segment: Segment) -> Bool {
+  match segment {
+    :line(end) => is_in_bounds(end)
+    :quadratic(handles, end) => {
+      is_in_bounds(end) and every handle in handles { is_in_bounds(handle) }
+    }
+    :cubic(first, second, end) => is_in_bounds(first) and is_in_bounds(second) and is_in_bounds(end)
+  }
+}
