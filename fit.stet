@@ -10,7 +10,7 @@ import ./outline { Handles, Point, joint, pieces }
 import ./promises { is_ahead, lone_handle_slack }
 import ./textbook { extent_of, fits_in_box, heading_from, size_of }
 
-part proofs/directions, proofs/tolerance
+part proofs/directions, proofs/tolerance, proofs/whole_units
 
 pub type Count = Size where it >= 1
 
@@ -119,6 +119,7 @@ fn Fit.allows(self, handle: Point, count: Count, index: Size) -> Bool {
     :fractional => count > 1 or @keeps_both_directions(handle)
     :whole => {
       grid.is_in_range(handle)
+        and grid.is_whole(handle)
         and (index > 0 or @keeps_on_grid(@start, handle))
         and (index < count - 1 or @keeps_on_grid(@end, handle))
     }

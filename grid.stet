@@ -12,7 +12,10 @@ pub fn is_in_range(at: Point) -> Bool {
   F64(lowest) <= at.x <= F64(highest) and F64(lowest) <= at.y <= F64(highest)
 }
 
-pub fn is_whole(at: Point) -> Bool { at.x == at.x.floor() and at.y == at.y.floor() }
+// Whether a point that's in range would lose nothing as a pair of Ints.
+pub fn is_whole(at: Point) -> Bool { is_int(at.x) and is_int(at.y) }
+
+fn is_int(value: F64) -> Bool { value.to_int() is some(whole) and F64(whole) == value }
 
 // Returns the nearest whole point, with halves going upward. It may be out of range.
 pub fn nearest(at: Point) -> Point { point(at.x.round_half_ceiling(), at.y.round_half_ceiling()) }

@@ -9,6 +9,7 @@ import ./textbook {
   box_for, extent_of, fits_in_box, heading_from, on_cubic, on_quadratic, size_of, squared_gap,
   unit_vector,
 }
+import ./truetype_promises { obeys_grid }
 
 pub spec fn is_usable(tolerance: F64) -> Bool { 0.0 < tolerance < F64.infinity() }
 
@@ -115,9 +116,16 @@ pub spec fn is_faithful(
       if curve_at(before, c, s) is some(curve) {
         segment_at(after, c, s) is some(:quadratic(handles, _))
           and stays_close(curve, handles, tolerance)
-          and if units is :fractional { keeps_directions(curve, handles, tolerance) }
+          and obeys_units(curve, handles, tolerance, units)
       }
     }
+  }
+}
+
+pub spec fn obeys_units(curve: Cubic, handles: Handles, tolerance: F64, units: Units) -> Bool {
+  match units {
+    :fractional => keeps_directions(curve, handles, tolerance)
+    :whole => if fits_in_box(curve, 16384.0) { obeys_grid(curve, handles) }
   }
 }
 

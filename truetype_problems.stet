@@ -44,6 +44,8 @@ fn contour_problem(contour: Contour, variant: Size, index: Size) -> TrueTypeProb
   if not is_in_range(contour.start) { return :out_of_range(first) }
   if not is_whole(contour.start) { return :not_whole(first) }
   for s, segment in contour.segments {
+    invariant every earlier in 0..s { segment_suits_grid(contour.segments[earlier]) }
+
     if not has_points_in_range(segment) { return :out_of_range(Place { ..first, segment: s }) }
     if not keeps_whole_points(segment) { return :not_whole(Place { ..first, segment: s }) }
   }
@@ -53,6 +55,8 @@ fn contour_problem(contour: Contour, variant: Size, index: Size) -> TrueTypeProb
 }
 
 fn has_points_in_range(segment: Segment) -> Bool {
+  claim result == stays_in_bounds(segment)
+
   match segment {
     :line(end) => is_in_range(end)
     :quadratic(handles, end) => handles.all(handle => is_in_range(handle)) and is_in_range(end)
@@ -62,6 +66,8 @@ fn has_points_in_range(segment: Segment) -> Bool {
 
 // A cubic's handles are replaced, so they may be fractional.
 fn keeps_whole_points(segment: Segment) -> Bool {
+  claim (result and stays_in_bounds(segment)) == segment_suits_grid(segment)
+
   match segment {
     :line(end) | :cubic(_, _, end) => is_whole(end)
     :quadratic(handles, end) => handles.all(handle => is_whole(handle)) and is_whole(end)

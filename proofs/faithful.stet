@@ -1,11 +1,12 @@
 // Carries what's proved of one fitted curve over to a whole outline.
 import ../cubic { Cubic }
-import ../fit { Units, passing_keeps_directions, passing_piece_is_close }
+import ../fit { Units, passing_keeps_directions, passing_obeys_grid, passing_piece_is_close }
 import ../outline { Handles, Outline, QuadraticOutline }
 import ../promises {
-  curve_at, is_close_at, is_enough, is_faithful, is_fitted, is_ordinary, keeps_directions,
-  passes_bound, stays_close,
+  curve_at, is_close_at, is_enough, is_faithful, is_fitted, is_ordinary, obeys_units, passes_bound,
+  stays_close,
 }
+import ../textbook { fits_in_box }
 
 pub proof fn passing_is_faithful(
   before: Outline,
@@ -20,13 +21,17 @@ pub proof fn passing_is_faithful(
     every handles: Handles {
       if is_fitted(handles, curve, tolerance, units)
           and is_enough(handles.size, curve, tolerance, units) {
-        stays_close(curve, handles, tolerance)
-          and if units is :fractional { keeps_directions(curve, handles, tolerance) }
+        stays_close(curve, handles, tolerance) and obeys_units(curve, handles, tolerance, units)
       }
     }
   } by {
     passing_stays_close(curve, handles, tolerance, units)
-    if units is :fractional { passing_keeps_directions(curve, tolerance, handles.size) }
+    match units {
+      :fractional => passing_keeps_directions(curve, tolerance, handles.size)
+      :whole => if fits_in_box(curve, 16384.0) {
+        passing_obeys_grid(curve, tolerance, handles.size)
+      }
+    }
   }
 }
 

@@ -1,0 +1,69 @@
+// Why a count that passes in whole units has its handles on the grid, and keeps the directions.
+part of fit
+
+import ../truetype_promises { is_in_bounds, is_on_grid, keeps_end, obeys_grid }
+
+pub proof fn passing_obeys_grid(curve: Cubic, tolerance: F64, count: Count) {
+  require fits_in_box(curve, 16384.0)
+  require every index in 0..count { Fit(curve, tolerance, :whole).piece_passes(count, index) }
+  claim obeys_grid(curve, Fit(curve, tolerance, :whole).handles(count))
+
+  fit = Fit(curve, tolerance, :whole)
+  handles = fit.handles(count)
+  prove every index in 0..count { is_on_grid(handles[index]) } by {
+    prove fit.piece_passes(count, index)
+  }
+
+  prove fit.piece_passes(count, 0) and fit.piece_passes(count, count - 1)
+  prove fit.keeps_on_grid(fit.start, handles[0])
+  prove fit.keeps_on_grid(fit.end, handles[count - 1])
+  if fit.extent == 0.0 {
+    no_extent_is_point(curve)
+  } else {
+    heading_keeps_end(handles[0], curve.start, curve.first_handle, curve.second_handle, curve.end)
+    heading_keeps_end(
+      handles[count - 1],
+      curve.end,
+      curve.second_handle,
+      curve.first_handle,
+      curve.start,
+    )
+  }
+}
+
+proof fn no_extent_is_point(curve: Cubic) {
+  require fits_in_box(curve, 16384.0), extent_of(curve) == 0.0
+  claim curve.first_handle == curve.start
+    and curve.second_handle == curve.start
+    and curve.end == curve.start
+}
+
+proof fn heading_keeps_end(
+  handle: Point,
+  endpoint: Point,
+  first: Point,
+  second: Point,
+  third: Point,
+) {
+  require is_in_box(handle, 16384.0),
+    is_in_box(endpoint, 16384.0),
+    is_in_box(first, 16384.0),
+    is_in_box(second, 16384.0),
+    is_in_box(third, 16384.0)
+  require grid.keeps_heading(endpoint, heading_from(endpoint, first, second, third), handle)
+  claim keeps_end(handle, endpoint, first, second, third)
+}
+
+// With the claim that no smaller count passes, this is why whole units take no more pieces than
+// fractional ones, wherever plain rounding would do.
+pub proof fn plain_rounding_is_tried(curve: Cubic, tolerance: F64, count: Count, index: Size) {
+  require index < count
+
+  spec plain = Fit(curve, tolerance).handles(count)[index]
+  spec rounded = Point { x: plain.x.round_half_ceiling(), y: plain.y.round_half_ceiling() }
+  claim if is_in_bounds(rounded)
+      and (index > 0 or rounded != curve.start)
+      and (index < count - 1 or rounded != curve.end) {
+    identical(Fit(curve, tolerance, :whole).handles(count)[index], rounded)
+  }
+}
