@@ -14,8 +14,10 @@ import ./promises {
   suits_floats,
 }
 import ./proofs/faithful { passing_is_faithful }
+import ./proofs/listing { faithful_lies_on_grid, listed_family_pairs_up }
 import ./truetype
 import ./truetype_problems { is_acceptable, is_first_refusal }
+import ./truetype_promises { lies_on_grid, lists_family, pairs_up }
 
 pub type Point = outline.Point
 pub type Handles = outline.Handles
@@ -99,9 +101,37 @@ pub fn convert_to_truetype(
 ) -> List<TrueTypeOutline> fails TrueTypeProblem {
   claim succeeds == is_acceptable(variants, tolerance)
   claim if fails problem { is_first_refusal(problem, variants, tolerance) }
+  claim if succeeds {
+    every v in 0..result.size { pairs_up(result[0], result[v]) }
+  }
+
+  // The points are those of outlines that keep the promises of `convert_all`, in whole units.
+  claim if succeeds {
+    any outlines: List<QuadraticOutline> {
+      outlines.size == variants.size
+        and lists_family(result, outlines, is_reversed)
+        and every v in 0..variants.size {
+          keeps_outline(variants[v], outlines[v])
+            and passes_bound(variants[v], outlines[v], tolerance, :whole)
+            and has_fewest_pieces(variants, outlines[v], tolerance, :whole)
+            and is_faithful(variants[v], outlines[v], tolerance, :whole)
+        }
+    }
+  }
 
   if truetype_problems.first_problem(variants, tolerance) is some(problem) { fail problem }
-  truetype.list_points(conversion.convert(variants, tolerance, :whole), is_reversed)
+  converted = conversion.convert(variants, tolerance, :whole)
+  prove every v in 0..variants.size {
+    is_faithful(variants[v], converted[v], tolerance, :whole)
+      and every contour in converted[v].contours { lies_on_grid(contour) }
+  } by {
+    passing_is_faithful(variants[v], converted[v], tolerance, :whole)
+    faithful_lies_on_grid(variants[v], converted[v], tolerance)
+  }
+
+  listed = truetype.list_points(converted, is_reversed)
+  proof listed_family_pairs_up(listed, converted, is_reversed)
+  listed
 }
 
 // Puts a quadratic segment's implied joints back, for a format such as SVG that needs every one.

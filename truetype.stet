@@ -2,6 +2,9 @@
 import ./grid { highest, lowest }
 import ./outline { Point, QuadraticContour, QuadraticOutline }
 import ./promises { can_blend }
+import ./truetype_promises {
+  Mark, ends_at_start, is_at, is_on_grid, lies_on_grid, lists_contour, lists_family, marks,
+}
 
 pub type Coordinate = Int where lowest <= it <= highest
 
@@ -13,6 +16,11 @@ pub data TrueTypeOutline { contours: List<List<TrueTypePoint>> }
 
 pub fn list_points(variants: [QuadraticOutline], is_reversed: Bool) -> List<TrueTypeOutline> {
   proved require every variant in variants { can_blend(variants[0], variant) }
+  proved require every variant in variants {
+    every contour in variant.contours { lies_on_grid(contour) }
+  }
+
+  claim lists_family(result, variants, is_reversed)
 
   first = variants.first() else return []
 
@@ -23,6 +31,7 @@ pub fn list_points(variants: [QuadraticOutline], is_reversed: Bool) -> List<True
 
 fn all_repeat_start(variants: [QuadraticOutline], c: Size) -> Bool {
   proved require every variant in variants { c < variant.contours.size }
+  claim result == ends_at_start(variants, c)
 
   variants.all(variant => {
     contour = variant.contours[c]
@@ -37,7 +46,12 @@ fn outline_points(
 ) -> TrueTypeOutline {
   proved require drops_last.size == outline.contours.size
   proved require every c, contour in outline.contours {
-    if drops_last[c] { contour.segments.size > 0 }
+    lies_on_grid(contour) and if drops_last[c] { contour.segments.size > 0 }
+  }
+
+  claim result.contours.size == outline.contours.size
+  claim every c, contour in outline.contours {
+    lists_contour(result.contours[c], contour, drops_last[c], is_reversed)
   }
 
   TrueTypeOutline {
@@ -52,28 +66,44 @@ fn contour_points(
   drops_last: Bool,
   is_reversed: Bool,
 ) -> List<TrueTypePoint> {
-  proved require if drops_last { contour.segments.size > 0 }
+  proved require lies_on_grid(contour) and if drops_last { contour.segments.size > 0 }
+  claim lists_contour(result, contour, drops_last, is_reversed)
 
-  var points: List<TrueTypePoint> = [TrueTypePoint(contour.start, true)]
-  for s, segment in contour.segments {
-    invariant points.size > s
-
-    if segment is :quadratic(handles, _) {
-      for handle in handles { points.push(TrueTypePoint(handle, false)) }
-    }
-
-    points.push(TrueTypePoint(segment.end(), true))
-  }
-
+  var points = all_points(contour)
   if drops_last { _ = points.pop() }
   if is_reversed { points[1..].reverse() }
   points
 }
 
+fn all_points(contour: QuadraticContour) -> List<TrueTypePoint> {
+  proved require lies_on_grid(contour)
+  claim are_at(result, marks(contour.start, contour.segments))
+
+  var points: List<TrueTypePoint> = [TrueTypePoint(contour.start, true)]
+  for s, segment in contour.segments {
+    invariant are_at(points, marks(contour.start, contour.segments[..s]))
+
+    if segment is :quadratic(handles, _) {
+      points.append(handles.map(handle => TrueTypePoint(handle, false)))
+    }
+
+    points.push(TrueTypePoint(segment.end(), true))
+  }
+
+  points
+}
+
 fn TrueTypePoint.new(at: Point, is_on_curve: Bool) -> TrueTypePoint {
+  proved require is_on_grid(at)
+  claim is_at(result, Mark { at, is_on_curve })
+
   TrueTypePoint { x: coordinate(at.x), y: coordinate(at.y), is_on_curve }
 }
 
 fn coordinate(value: F64) -> Coordinate {
   value.to_int(lowest, highest) else panic("a point that was checked is off the grid")
+}
+
+spec fn are_at(points: [TrueTypePoint], all: [Mark]) -> Bool {
+  points.size == all.size and every i in 0..all.size { is_at(points[i], all[i]) }
 }
