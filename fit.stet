@@ -115,6 +115,8 @@ fn Fit.part(self, count: Count, index: Size) -> Cubic {
 
 // Whether a handle meets the rules other than the tolerance.
 fn Fit.allows(self, handle: Point, count: Count, index: Size) -> Bool {
+  claim if @units is :fractional { result == (count > 1 or @keeps_both_directions(handle)) }
+
   match @units {
     :fractional => count > 1 or @keeps_both_directions(handle)
     :whole => {
