@@ -44,8 +44,6 @@ fn contour_problem(contour: Contour, variant: Size, index: Size) -> TrueTypeProb
   if not is_in_range(contour.start) { return :out_of_range(first) }
   if not is_whole(contour.start) { return :not_whole(first) }
   for s, segment in contour.segments {
-    invariant every earlier in 0..s { segment_suits_grid(contour.segments[earlier]) }
-
     if not has_points_in_range(segment) { return :out_of_range(Place { ..first, segment: s }) }
     if not keeps_whole_points(segment) { return :not_whole(Place { ..first, segment: s }) }
   }

@@ -21,10 +21,7 @@ pub proof fn faithful_lies_on_grid(before: Outline, after: QuadraticOutline, tol
         and every handle in handles_of(after.contours[c].segments[s]) { is_on_grid(handle) }
     }
   } by {
-    prove segment_suits_grid(before.contours[c].segments[s])
     if curve_at(before, c, s) is some(curve) {
-      prove if s > 0 { segment_suits_grid(before.contours[c].segments[s - 1]) }
-      prove fits_in_box(curve, 16384.0)
       prove after.contours[c].segments[s] is :quadratic(handles, _) and obeys_grid(curve, handles)
     }
   }

@@ -10,24 +10,17 @@ pub proof fn passing_obeys_grid(curve: Cubic, tolerance: F64, count: Count) {
 
   fit = Fit(curve, tolerance, :whole)
   handles = fit.handles(count)
-  prove every index in 0..count { is_on_grid(handles[index]) } by {
-    prove fit.piece_passes(count, index)
-  }
+  prove every index in 0..count { is_on_grid(handles[index]) }
 
   prove fit.piece_passes(count, 0) and fit.piece_passes(count, count - 1)
-  prove fit.keeps_on_grid(fit.start, handles[0])
-  prove fit.keeps_on_grid(fit.end, handles[count - 1])
   if fit.extent == 0.0 {
     no_extent_is_point(curve)
   } else {
-    heading_keeps_end(handles[0], curve.start, curve.first_handle, curve.second_handle, curve.end)
-    heading_keeps_end(
-      handles[count - 1],
-      curve.end,
-      curve.second_handle,
-      curve.first_handle,
-      curve.start,
-    )
+    Cubic { start, first_handle, second_handle, end } = curve
+    heading_keeps_end(handles[0], start, first_handle, second_handle, end)
+
+    // The end is the start of the same curve, run backward.
+    heading_keeps_end(handles[count - 1], end, second_handle, first_handle, start)
   }
 }
 
