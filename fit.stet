@@ -151,7 +151,8 @@ fn Fit.whole_handle(self, count: Count, index: Size) -> Point {
   handle
 }
 
-fn Fit.unrounded_handle(self, count: Count, index: Size) -> Point {
+// This is inline so that choosing between the units costs fractional handles no time.
+inline fn Fit.unrounded_handle(self, count: Count, index: Size) -> Point {
   if count == 1 { return @single_handle() }
   if index == 0 { return @end_handle(@start, count) }
   if index == count - 1 { return @end_handle(@end, count) }
