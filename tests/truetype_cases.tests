@@ -112,3 +112,17 @@ test "only one repeat of the start is left out, and no endpoint that's between t
   expect points_of(shape(point(0, 0), humps))
     == [on(0, 0), off(0, 4), on(4, 4), off(8, 4), on(8, 0)]
 }
+
+test "a handle that's one unit long can turn an end by 45 degrees" {
+  expect handles_for(point(0, 0), point(0, 0), point(100, 100), point(300, 300)) == [point(1, 0)]
+}
+
+test "an error of exactly the tolerance costs a piece, as the check allows for rounding" {
+  (start, a, b, end) = (point(0, 0), point(17, 20), point(31, 20), point(48, 0))
+  expect handles_for(start, a, b, end, 1.0 + 1e-9) == [point(24, 28)]
+  expect handles_for(start, a, b, end, 1.0).size == 2
+}
+
+test "a curve that only looks straight takes two pieces" {
+  expect handles_for(point(0, 0), point(33, 17), point(67, 33), point(100, 50)).size == 2
+}
