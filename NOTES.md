@@ -18,7 +18,7 @@
 - Blends needn't keep end directions.
 - An original endpoint is never left out for lying midway between two handles.
 - A line doesn't correspond to a curve.
-- If a cubic's handle lies on its endpoint, the direction there is toward the next control point that doesn't. A new handle is never put on an endpoint, unless the whole curve is one point. One that would fall very near is moved out along the tangent, by at most an eighth of the tolerance. That counts toward the error, so it can cost a piece. The exception is a lone handle where two tangents cross, which has to stay there.
+- If a cubic's handle lies on its endpoint, the direction there is toward the next control point that doesn't. A new handle is never put on the endpoint that it's next to, unless the whole curve is one point. One that would fall very near is moved out along the tangent, by at most an eighth of the tolerance before any rounding to whole units. That counts toward the error, so it can cost a piece. The exception is a lone handle where two tangents cross, which has to stay there.
 - A cubic never becomes a line, even if it's straight in every variant.
 - In `convert` and `convert_all`, a cubic whose tangents don't meet ahead of both ends, such as an S, takes at least two pieces at any tolerance, unless it's straight to within README.md's figure for one piece. A tangent that misses the other endpoint by under about 1e-14 of the curve's largest coordinate counts as meeting there, and not ahead of it.
 - Variants correspond only if the same contours are closed, and their quadratic segments have the same numbers of handles. A contour's points aren't rotated or reversed to find a match.
