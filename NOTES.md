@@ -1,25 +1,29 @@
 # Notes
 
 ## Open questions about the spec
-- **Is an error of exactly the tolerance within it?** The ticket measures the tolerance as today, and today's check holds back an allowance for float rounding, which for TrueType points is at most 3e-10 at a tolerance of 1. So a tie fails, and costs a piece. Whole units can give one: (0, 0), (17, 20), (31, 20), (48, 0) is one piece today, and its rounded handle (24, 28) is off by exactly 1, so it takes two at a tolerance of 1. Passing ties, but nothing beyond them, would take exact arithmetic.
+- **What if a cubic is straight in only some variants?** The ticket would make it a line in those, but a line can't be blended with a curve (rule 1), and the others can't be flattened (rule 8). So it stays a curve in all of them. The straight ones are fitted like any cubic, and can set the count.
+- **Should cubics stay curves if they're all straight, but their blends aren't?** That takes different directions and differently spaced handles. (0, 0), (0, 0), (0, 0), (300, 0) and (0, 0), (0, 300), (0, 300), (0, 300) are both straight, but their average bows by 80 units. The ticket says that spacing doesn't matter, so they become lines, and their blends lose that bow.
 
 ## Rules that must always hold
 1. My variants can still be blended: they come back with the same kinds of segments in the same order, and with the same number of handles in each. As TrueType points, they have the same number in each contour, on and off the curve in the same order.
 2. My endpoints never move, and nothing that I drew is dropped or reordered. TrueType points leave out only a last point that repeats the start in every variant, and are reversed only if I ask.
 3. No part of a converted curve is farther from my curve than the tolerance. For TrueType that holds of the points that I write into the font, which are whole, from -16384 to 16383, with no rounding left to do.
 4. A converted curve leaves and arrives in the directions that mine did, so smooth joins stay smooth. In whole units, a horizontal or vertical end stays exactly so, and the handle next to any end is ahead of it, never on it, and within 0.75 units of my tangent line. A cubic that's a single point is exempt.
-5. No curve gets more pieces than it takes for all its variants to pass the error bound, and in whole units to keep the range and rule 4. If the handles of `convert_all` would do once they're rounded, TrueType points take no more pieces than it does.
+5. No curve gets more pieces than it takes for all its variants to pass the error bound, and in whole units to keep the range and rule 4. If the handles of `convert_all` would do once they're rounded, TrueType points take no more pieces than it does. An error of exactly the tolerance may cost a piece, in whole units too.
 6. If my variants don't correspond, they're refused, and I'm told the first contour and segment that differ.
+7. A line that replaces my cubic covers the same ground, between the very same endpoints.
+8. A real bend is never flattened into a line, however loose the tolerance.
 
 ## Other rules
-- Error is the distance between the cubic and its replacement at the same parameter. So a straight cubic with unevenly spaced handles can take several pieces.
+- Error is the distance between the cubic and the curve that replaces it, at the same parameter. A line that replaces a straight cubic counts as no error.
 - The count is the smallest for equal steps of the parameter and the package's own handles. There's no slow search for better ones.
 - In `convert` and `convert_all`, a single piece may turn an end by no more than README.md's figure, and directions needn't survive rounding.
 - Blends needn't keep end directions.
 - An original endpoint is never left out for lying midway between two handles.
-- A line doesn't correspond to a curve.
+- Refusals go by what's passed in. A line doesn't correspond to a curve, even a straight one, and a tolerance can be too fine for a straight cubic.
 - If a cubic's handle lies on its endpoint, the direction there is toward the next control point that doesn't. A new handle is never put on the endpoint that it's next to, unless the whole curve is one point. One that would fall very near is moved out along the tangent, by at most an eighth of the tolerance before any rounding to whole units. That counts toward the error, so it can cost a piece. The exception is a lone handle where two tangents cross, which has to stay there.
-- A cubic never becomes a line, even if it's straight in every variant.
+- In all three conversions, a cubic that's straight in every variant becomes a line to the same end. It's straight if its ends differ, and both handles lie on the line between them, ends included, in either order. The tolerance plays no part. This is exact for whole coordinates in TrueType's range, and README.md gives the limit for others.
+- Neighboring lines aren't merged, and a quadratic is kept even if it's straight.
 - In `convert` and `convert_all`, a cubic whose tangents don't meet ahead of both ends, such as an S, takes at least two pieces at any tolerance, unless it's straight to within README.md's figure for one piece. A tangent that misses the other endpoint by under about 1e-14 of the curve's largest coordinate counts as meeting there, and not ahead of it.
 - Variants correspond only if the same contours are closed, and their quadratic segments have the same numbers of handles. A contour's points aren't rotated or reversed to find a match.
 - If a contour ends early, or is closed in only some variants, the segment that's named is the one just past its last. For a missing contour, it's segment 0.
