@@ -59,6 +59,24 @@ pub fn sampled_error(curve: Cubic, handles: [Point], samples: Size = 64) -> F64 
 // Returns the largest distance itself, or at most 0.01% less.
 pub fn peak_error(curve: Cubic, handles: [Point]) -> F64 { sampled_error(curve, handles, 512) }
 
+// Whether a cubic with whole coordinates is straight, worked out in Ints.
+pub fn is_exactly_straight(curve: Cubic) -> Bool {
+  (x, y) = whole_offset(curve.start, curve.end)
+  (x, y) != (0, 0) and [curve.first_handle, curve.second_handle].all(handle => {
+    (u, v) = whole_offset(curve.start, handle)
+    u * y == v * x and 0 <= u * x + v * y <= x * x + y * y
+  })
+}
+
+fn whole_offset(from: Point, to: Point) -> (Int, Int) {
+  (whole(to.x) - whole(from.x), whole(to.y) - whole(from.y))
+}
+
+fn whole(value: F64) -> Int {
+  expect value == value.floor()
+  value.to_int() else panic("{value} is too large")
+}
+
 // Whether some point lies ahead on both tangents, as a lone handle has to. It's exact on the grid.
 pub fn tangents_meet(curve: Cubic) -> Bool {
   Cubic { start, first_handle, second_handle, end } = curve

@@ -1,0 +1,70 @@
+import random
+import ./helpers { GridCubic, cubic, is_exactly_straight }
+import ./outline { point }
+
+test "every cubic on a small grid is judged exactly" {
+  spots = List.filled_by(25, i => point(F64(i % 5 - 2), F64(i / 5 - 2)))
+  start = spots[each(0..25)]
+  for end in spots {
+    for curve in spots.flat_map(a => spots.map(b => cubic(start, a, b, end))) {
+      expect is_straight(curve) == is_exactly_straight(curve)
+    }
+  }
+}
+
+fn whole_point(edit rng: random.Rng, reach: Int) -> Point {
+  point(F64(rng.below(2 * reach + 1) - reach), F64(rng.below(2 * reach + 1) - reach))
+}
+
+test "whole handles on a long line, or next to it, are judged exactly" (seed: u16) {
+  var rng = random.new(seed)
+  for steps in 1..100 {
+    (start, stride) = (whole_point(edit rng, 16383), whole_point(edit rng, 32767 / steps))
+    end = start + stride * F64(steps)
+    on_line = start + stride * F64(rng.below(steps + 1))
+    nudged = start + stride * F64(rng.below(steps + 3) - 1) + whole_point(edit rng, 1)
+    for curve in [cubic(start, on_line, nudged, end), cubic(start, nudged, on_line, end)] {
+      expect is_straight(curve) == is_exactly_straight(curve)
+    }
+  }
+}
+
+test "the slightest bend that TrueType's grid can hold isn't straight" {
+  // The handle is 0.00002 units off the line.
+  (start, handle, end) = (point(-16384, -16384), point(16382, 16381), point(16383, 16382))
+  curve = cubic(start, start, handle, end)
+  expect not is_straight(each(curve, curve.reversed()))
+}
+
+test "the judgment is the same at any scale" (grid: GridCubic) {
+  curve = each(grid.cubic(), grid.cramped())
+  scale = 1.0.ldexp(each(-1074, -600, -3, 600, 989))
+  p = curve.points().map(corner => corner * scale)
+  expect is_straight(cubic(p[0], p[1], p[2], p[3])) == is_exactly_straight(curve)
+}
+
+test "along an axis, the least step off the line or past an end counts" {
+  (start, end) = (point(0.1, 0.7), point(1e300, 0.7))
+  (handle, expected) = each(
+    (point(0.3, 0.7), true),
+    (point(9e299, 0.7.nextafter(1.0)), false),
+    (point(0.1.nextafter(0.0), 0.7), false),
+  )
+
+  is_vertical = each(false, true)
+  p = [start, handle, end].map(at => if is_vertical { point(at.y, at.x) } else { at })
+  curve = cubic(p[0], p[1], p[2], p[2])
+  expect is_straight(each(curve, curve.reversed())) == expected
+}
+
+test "a handle that's off by 1e-15 of the length is a bend, at any scale" (seed: u16) {
+  // These points are on one line, until the handle moves across it by at least that much.
+  var rng = random.new(seed)
+  scale = 1.0.ldexp(each(-1074, -50, 0, 900))
+  stride = whole_point(edit rng, 1 << 46)
+  (start, on_line, end) = (stride * -7.0, stride * F64(rng.below(15) - 7), stride * 7.0)
+  away = (point(-stride.y, stride.x) * 14e-15).map(n => n.abs().ceil() * n.sign())
+  p = [start, on_line, on_line + away, end].map(at => at * scale)
+  expect is_straight(cubic(p[0], p[1], p[1], p[3]))
+  expect not is_straight(cubic(p[0], p[1], p[2], p[3]))
+}
