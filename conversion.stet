@@ -1,13 +1,14 @@
 // Converts variants in which `first_problem` has found nothing wrong.
 import ./correspondence { all_correspond }
 import ./cubic { Cubic }
-import ./fit { Count, Fit, Units }
+import ./fit { Fit, Units }
 import ./outline { Contour, Outline, QuadraticContour, QuadraticOutline, QuadraticSegment }
 import ./piece_count { smallest_count }
 import ./promises {
   can_blend, curve_at, curve_in, has_fewest_pieces, is_enough, is_fitted, is_too_few, keeps_contour,
   keeps_outline, keeps_segment, passes_bound,
 }
+import ./straight { is_straight }
 
 pub fn convert(variants: [Outline], tolerance: F64, units: Units) -> List<QuadraticOutline> {
   proved require all_correspond(variants)
@@ -40,14 +41,15 @@ pub fn convert(variants: [Outline], tolerance: F64, units: Units) -> List<Quadra
   variants.map(variant => convert_outline(variant, counts, tolerance, units))
 }
 
-// Returns the count for the curves at one place. If they aren't cubics, it's 1 and goes unused.
+// Returns how many handles the cubics at one place get, which is 0 if they become lines. If they
+// aren't cubics, it's 1 and goes unused.
 fn shared_count(
   variants: [Outline],
   contour: Size,
   segment: Size,
   tolerance: F64,
   units: Units,
-) -> Count {
+) -> Size {
   proved require every variant in variants {
     contour < variant.contours.size and segment < variant.contours[contour].segments.size
   }
@@ -61,6 +63,13 @@ fn shared_count(
   claim every fewer in 1..result {
     is_too_few(fewer, variants, contour, segment, tolerance, units)
   }
+
+  // A line can't be blended with a curve, so one variant that bends keeps them all curves.
+  all_straight = variants.all(variant => {
+    Cubic.of_segment(variant.contours[contour], segment) is some(curve) and is_straight(curve)
+  })
+
+  if all_straight { return 0 }
 
   fits = variants.filter_map(variant => {
     Fit(try Cubic.of_segment(variant.contours[contour], segment), tolerance, units)
@@ -79,7 +88,7 @@ fn shared_count(
 
 fn convert_outline(
   outline: Outline,
-  counts: [List<Count>],
+  counts: [List<Size>],
   tolerance: F64,
   units: Units,
 ) -> QuadraticOutline {
@@ -99,7 +108,7 @@ fn convert_outline(
 
 fn convert_contour(
   contour: Contour,
-  counts: [Count],
+  counts: [Size],
   tolerance: F64,
   units: Units,
 ) -> QuadraticContour {
@@ -118,7 +127,7 @@ fn convert_contour(
 fn convert_segment(
   contour: Contour,
   index: Size,
-  count: Count,
+  count: Size,
   tolerance: F64,
   units: Units,
 ) -> QuadraticSegment {
@@ -131,6 +140,7 @@ fn convert_segment(
   match contour.segments[index] {
     :line(end) => :line(end)
     :quadratic(handles, end) => :quadratic(handles, end)
+    :cubic(_, _, end) if count == 0 => :line(end)
     :cubic(first_handle, second_handle, end) => {
       curve = Cubic { start: contour.start_of(index), first_handle, second_handle, end }
       :quadratic(Fit(curve, tolerance, units).handles(count), end)
@@ -140,7 +150,7 @@ fn convert_segment(
 
 spec fn is_split(
   curve: Cubic,
-  count: Count,
+  count: Size,
   segment: QuadraticSegment,
   tolerance: F64,
   units: Units,
@@ -152,7 +162,7 @@ spec fn is_split(
 
 spec fn follows_counts(
   before: Contour,
-  counts: [Count],
+  counts: [Size],
   after: QuadraticContour,
   tolerance: F64,
   units: Units,

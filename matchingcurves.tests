@@ -1,6 +1,6 @@
 import ./helpers {
-  GridCubic, GridPoint, cubic, direction_error, distance, expect_directions_kept, sampled_error,
-  suits_truetype,
+  GridCubic, GridPoint, cubic, direction_error, distance, expect_directions_kept,
+  is_exactly_straight, sampled_error, suits_truetype,
 }
 
 // A quarter of a disk.
@@ -78,6 +78,7 @@ type MovingSegment =
   | line(Moving)
   | quadratic(Moving, Moving, Moving)
   | cubic(Moving, Moving, Moving)
+  | edge([Bool; 3], Moving, Moving)  // A cubic that can bend only in the variants marked true.
 
 data MovingContour { start: Moving, segments: List<MovingSegment>, is_closed: Bool }
 
@@ -92,12 +93,29 @@ fn MovingContour.at(self, v: Int) -> Contour {
     :line(end) => Segment.line(end.at(v))
     :quadratic(a, b, end) => Segment.quadratic([a.at(v), b.at(v)], end.at(v))
     :cubic(a, b, end) => Segment.cubic(a.at(v), b.at(v), end.at(v))
+    :edge(bends, a, end) => {
+      Segment.cubic(if bends[v] { a.at(v) } else { end.at(v) }, end.at(v), end.at(v))
+    }
   })
 
   Contour { start: @start.at(v), segments, is_closed: @is_closed }
 }
 
-fn expect_faithful(original: Contour, converted: QuadraticContour, tolerance: F64) {
+// Says of each segment in one contour whether it's a straight cubic in every variant.
+fn straight_places(variants: [Outline], c: Size) -> List<Bool> {
+  List.filled_by(variants[0].contours[c].segments.size, s => variants.all(variant => {
+    contour = variant.contours[c]
+    start = if s == 0 { contour.start } else { contour.segments[s - 1].end() }
+    contour.segments[s] is :cubic(a, b, end) and is_exactly_straight(cubic(start, a, b, end))
+  }))
+}
+
+fn expect_faithful(
+  original: Contour,
+  straight: [Bool],
+  converted: QuadraticContour,
+  tolerance: F64,
+) {
   expect converted.start == original.start and converted.is_closed == original.is_closed
   expect converted.segments.size == original.segments.size
   var start = original.start
@@ -106,6 +124,7 @@ fn expect_faithful(original: Contour, converted: QuadraticContour, tolerance: F6
     match segment {
       :line(end) => expect replacement == :line(end)
       :quadratic(handles, end) => expect replacement == :quadratic(handles, end)
+      :cubic(_, _, end) if straight[index] => expect replacement == :line(end)
       :cubic(a, b, end) => {
         :quadratic(handles, new_end) = replacement else panic("a cubic became a line")
         expect new_end == end
@@ -126,17 +145,22 @@ test "any family comes back compatible and faithful" (family: List<MovingContour
     expect handle_counts(shape) == handle_counts(converted[0])
     expect shape.contours.size == family.size
     for c, contour in shape.contours {
-      expect_faithful(variants[v].contours[c], contour, tolerance)
+      expect_faithful(variants[v].contours[c], straight_places(variants, c), contour, tolerance)
     }
   }
 }
 
 // Reads a contour back from TrueType points, which have to end with the last segment's end.
-fn expect_points_follow(original: Contour, points: [TrueTypePoint], tolerance: F64) {
+fn expect_points_follow(
+  original: Contour,
+  straight: [Bool],
+  points: [TrueTypePoint],
+  tolerance: F64,
+) {
   positions = points.map(at => point(F64(at.x), F64(at.y)))
   expect points[0].is_on_curve and positions[0] == original.start
   var from = 0
-  for segment in original.segments {
+  for index, segment in original.segments {
     var to = from + 1
     while not points[to].is_on_curve { to += 1 }
     handles = positions[from + 1..to]
@@ -144,6 +168,7 @@ fn expect_points_follow(original: Contour, points: [TrueTypePoint], tolerance: F
     match segment {
       :line(_) => expect handles.is_empty()
       :quadratic(kept, _) => expect handles == kept
+      :cubic(_, _, _) if straight[index] => expect handles.is_empty()
       :cubic(a, b, end) => {
         curve = cubic(positions[from], a, b, end)
         expect suits_truetype(curve, handles) and sampled_error(curve, handles) <= tolerance
@@ -182,7 +207,12 @@ test "any family's TrueType points pair up, and follow it" (family: List<MovingC
       })
 
       in_full = points + points[..if is_implied { 1 } else { 0 }]
-      expect_points_follow(variants[v].contours[c], in_full, tolerance)
+      expect_points_follow(
+        variants[v].contours[c],
+        straight_places(variants, c),
+        in_full,
+        tolerance,
+      )
     }
   }
 }
@@ -196,10 +226,36 @@ fn only_handles(shape: QuadraticOutline) -> Handles {
   handles
 }
 
+// A cubic that's a single point isn't straight, and passes at any count. So as one more variant, it
+// keeps the others curves, and changes nothing else.
+fn dot() -> Outline {
+  one_curve(point(0, 0), point(0, 0), point(0, 0), point(0, 0))
+}
+
+// Returns the handles that a cubic gets when it has to stay a curve. By itself it has to get the
+// same ones, unless it's straight to within README.md's limit and becomes a line.
+fn curve_handles(shape: Outline, tolerance: F64) -> Handles {
+  handles = only_handles(convert_all([shape, dot()], tolerance)[0])
+  start = shape.contours[0].start
+  :cubic(a, b, end) = shape.contours[0].segments[0] else panic("that isn't a cubic")
+  alone = convert(shape, tolerance).contours[0].segments
+  if alone != [:quadratic(handles, end)] {
+    expect alone == [:line(end)] and is_on_line(a, start, end) and is_on_line(b, start, end)
+  }
+
+  handles
+}
+
+fn is_on_line(handle: Point, start: Point, end: Point) -> Bool {
+  unit = (end - start).max_abs_component()
+  (offset, chord) = ((handle - start) / unit, (end - start) / unit)
+  offset.cross(chord).abs() <= 1e-15 and 0.0 <= offset.dot(chord) <= chord.dot(chord)
+}
+
 test "any floats are refused or fitted" (points: [Point; 4], tolerance: F64) {
   set_time_limit(120s)
   [start, a, b, end] = points
-  converted = convert(one_curve(start, a, b, end), tolerance) catch _ {
+  handles = curve_handles(one_curve(start, a, b, end), tolerance) catch _ {
     sizes = points.flat_map(p => [p.x.abs(), p.y.abs()]) + [1e-300]
     expect not tolerance.is_finite()
       or sizes.any(size => not (size <= 1e300 and tolerance >= size * 6e-14))
@@ -207,8 +263,8 @@ test "any floats are refused or fitted" (points: [Point; 4], tolerance: F64) {
     return
   }
 
-  expect sampled_error(cubic(start, a, b, end), only_handles(converted)) <= tolerance
-  expect_directions_kept(cubic(start, a, b, end), only_handles(converted), tolerance)
+  expect sampled_error(cubic(start, a, b, end), handles) <= tolerance
+  expect_directions_kept(cubic(start, a, b, end), handles, tolerance)
 }
 
 test "the bound and the directions hold at any size and position" (
@@ -222,7 +278,7 @@ test "the bound and the directions hold at any size and position" (
   p = each(grid.cubic(), grid.cramped()).points().map(corner => (corner + offset) * scale)
   (start, a, b, end) = (p[0], p[1], p[2], p[3])
   tolerance = 0.001 * 1.05.powi(fine) * scale
-  handles = only_handles(convert(one_curve(start, a, b, end), tolerance))
+  handles = curve_handles(one_curve(start, a, b, end), tolerance)
   expect sampled_error(cubic(start, a, b, end), handles) <= tolerance
   expect_directions_kept(cubic(start, a, b, end), handles, tolerance)
 }
@@ -236,7 +292,7 @@ test "a nearly straight curve keeps its directions, at any size and position" {
     bend = across * 0.85.powi(step)
     shape = [point(0, 0), along + bend * first_side, along * 2 + bend * second_side, along * 3]
     p = shape.map(corner => (corner + offset) * scale)
-    handles = only_handles(convert(one_curve(p[0], p[1], p[2], p[3]), 20.0 * scale))
+    handles = curve_handles(one_curve(p[0], p[1], p[2], p[3]), 20.0 * scale)
     expect_directions_kept(cubic(p[0], p[1], p[2], p[3]), handles, 20.0 * scale)
   }
 }
@@ -244,7 +300,7 @@ test "a nearly straight curve keeps its directions, at any size and position" {
 test "an end with no handle of its own turns more as the tolerance gets finer" {
   (tolerance, most) = each((1.0, 1e-12), (1e-6, 2e-7), (1e-9, 2e-4))
   (start, handle, end) = (point(700, 900), point(813, 951), point(1000, 1000))
-  handles = only_handles(convert(one_curve(start, start, handle, end), tolerance))
+  handles = curve_handles(one_curve(start, start, handle, end), tolerance)
   expect direction_error(cubic(start, start, handle, end), handles) < most
   expect_directions_kept(cubic(start, start, handle, end), handles, tolerance)
 }
@@ -252,7 +308,7 @@ test "an end with no handle of its own turns more as the tolerance gets finer" {
 test "a straight curve's lone handle is kept off its end, as it is off its start" {
   (far, handle, bare) = (point(0, 0), point(20, 40), point(30, 60))
   shape = each(one_curve(bare, bare, handle, far), one_curve(far, handle, bare, bare))
-  handles = only_handles(convert(shape, 1.0))
+  handles = curve_handles(shape, 1.0)
   expect handles.size == 1
   expect (distance(handles[0], bare) - 0.125).abs() < 1e-12
 }
@@ -267,7 +323,7 @@ test "no straight curve has a handle left right beside an endpoint" (
   for first in -2..=8 {
     for second in -2..=8 {
       shape = one_curve(start, start + stride * F64(first), start + stride * F64(second), end)
-      handles = only_handles(convert(shape, tolerance))
+      handles = curve_handles(shape, tolerance)
       least = min(tolerance, room / F64(handles.size)) / 8.0 - 1e-12
       expect distance(handles[0], start) >= least
       expect distance(handles[handles.size - 1], end) >= least
@@ -278,7 +334,7 @@ test "no straight curve has a handle left right beside an endpoint" (
 test "a straight curve with a handle on its endpoint is one piece at a fine tolerance too" {
   (start, handle, end) = (point(700, 900), point(813, 951), point(1039, 1053))
   tolerance = each(1.0, 1e-4, 1e-6, 1e-9)
-  expect only_handles(convert(one_curve(start, start, handle, end), tolerance)).size == 1
+  expect curve_handles(one_curve(start, start, handle, end), tolerance).size == 1
 }
 
 test "a curve that's all but a quadratic is one piece, however fine the tolerance" (
@@ -299,7 +355,7 @@ test "a curve that's all but a quadratic is one piece, however fine the toleranc
   second = end + (handle - end) * 2.0 / 3.0 + (handle - end).normalize_or_zero() * slide * tolerance
   p = each([start, first, second, end], [end, second, first, start])
 
-  handles = only_handles(convert(one_curve(p[0], p[1], p[2], p[3]), tolerance))
+  handles = curve_handles(one_curve(p[0], p[1], p[2], p[3]), tolerance)
   expect handles.size == 1
   expect sampled_error(cubic(p[0], p[1], p[2], p[3]), handles) <= tolerance
   expect_directions_kept(cubic(p[0], p[1], p[2], p[3]), handles, tolerance)
@@ -323,19 +379,24 @@ test "the bound and the directions hold as a curve shrinks to nothing" (
   shape = each(grid.cubic(), grid.cramped()).points()
   for halvings in 36..58 {
     p = shape.map(corner => (at.point() + corner * 0.5.powi(halvings)) * scale)
-    handles = only_handles(convert(one_curve(p[0], p[1], p[2], p[3]), tolerance))
+    handles = curve_handles(one_curve(p[0], p[1], p[2], p[3]), tolerance)
     expect sampled_error(cubic(p[0], p[1], p[2], p[3]), handles) <= tolerance
     expect_directions_kept(cubic(p[0], p[1], p[2], p[3]), handles, tolerance)
   }
 }
 
-test "a blend of results is close to the blend of originals" (
+test "a blend of curves is close to the blend of originals" (
   one: GridCubic,
   other: GridCubic,
   at: u8,
 ) {
   (p, q, share) = (one.cubic().points(), other.cubic().points(), F64(at) / 255.0)
-  results = convert_all([one_curve(p[0], p[1], p[2], p[3]), one_curve(q[0], q[1], q[2], q[3])], 0.5)
+  var variants = [p, q].map(four => one_curve(four[0], four[1], four[2], four[3]))
+  if is_exactly_straight(one.cubic()) and is_exactly_straight(other.cubic()) {
+    variants.push(dot())
+  }
+
+  results = convert_all(variants, 0.5)
   (from, to) = (only_handles(results[0]), only_handles(results[1]))
   blend = List.filled_by(4, i => p[i].mix(q[i], share))
   handles = List.filled_by(from.size, i => from[i].mix(to[i], share))

@@ -114,7 +114,14 @@ test "only one repeat of the start is left out, and no endpoint that's between t
 }
 
 test "a handle that's one unit long can turn an end by 45 degrees" {
-  expect handles_for(point(0, 0), point(0, 0), point(100, 100), point(300, 300)) == [point(1, 0)]
+  (start, handle) = (point(0, 0), point(100, 100))
+  expect handles_for(start, start, handle, point(300, 200))[0] == point(1, 0)
+
+  // This one is straight, so it's only a curve beside a variant that isn't.
+  straight = shape(start, [:cubic(start, handle, point(300, 300))])
+  dot = shape(start, [:cubic(start, start, start)])
+  expect convert_to_truetype([straight, dot], 1.0, false)[0].contours
+    == [[on(0, 0), off(1, 0), on(300, 300)]]
 }
 
 test "an error of exactly the tolerance costs a piece, as the check allows for rounding" {

@@ -1,0 +1,148 @@
+// Straight cubics, through the public calls.
+import matchingcurves {
+  Contour, Mismatch, Outline, Place, Point, QuadraticSegment, Segment, TrueTypePoint, convert,
+  convert_all, convert_to_truetype, point,
+}
+
+fn on(x: Int, y: Int) -> TrueTypePoint { TrueTypePoint { x, y, is_on_curve: true } }
+fn off(x: Int, y: Int) -> TrueTypePoint { TrueTypePoint { x, y, is_on_curve: false } }
+
+fn shape(start: Point, segments: [Segment]) -> Outline {
+  Outline { contours: [Contour { start, segments }] }
+}
+
+fn from_origin(a: Point, b: Point, end: Point) -> Outline {
+  shape(point(0, 0), [:cubic(a, b, end)])
+}
+
+fn stem() -> Outline { from_origin(point(0, 0), point(500, 0), point(500, 0)) }
+
+// Returns the first contour's segments, having checked that both fractional calls agree on them.
+fn segments_of(only: Outline, tolerance: F64 = 1.0) -> List<QuadraticSegment> {
+  converted = convert(only, tolerance)
+  expect convert_all([only], tolerance) == [converted]
+  converted.contours[0].segments
+}
+
+fn points_of(only: Outline, tolerance: F64 = 1.0) -> List<TrueTypePoint> {
+  convert_to_truetype([only], tolerance, false)[0].contours[0]
+}
+
+test "a stem comes back as a line, at any tolerance, and in an open contour too" {
+  var edge = stem()
+  expect points_of(edge) == [on(0, 0), on(500, 0)]
+  edge.contours[0].is_closed = each(true, false)
+  expect segments_of(edge, each(1.0, 0.001)) == [:line(point(500, 0))]
+}
+
+test "a cubic that's straight in every variant is a line in each" {
+  bold = shape(point(10, 20), [:cubic(point(10, 20), point(610, 20), point(610, 20))])
+  expect convert_all([stem(), bold], 1.0).map(one => one.contours[0].segments)
+    == [[:line(point(500, 0))], [:line(point(610, 20))]]
+  expect convert_to_truetype([stem(), bold], 1.0, false).map(one => one.contours[0])
+    == [[on(0, 0), on(500, 0)], [on(10, 20), on(610, 20)]]
+}
+
+test "a straight cubic's handles may be uneven, swapped or fractional" {
+  (a, b, x, y) = each(
+    (point(0, 0), point(100, 100), 300, 300),
+    (point(7, 3), point(49, 21), 70, 30),
+    (point(0, 90), point(0, 10), 0, 100),
+    (point(12.5, 0), point(80.25, 0), 100, 0),
+  )
+
+  end = point(F64(x), F64(y))
+  expect segments_of(from_origin(a, b, end)) == [:line(end)]
+  expect points_of(from_origin(a, b, end)) == [on(0, 0), on(x, y)]
+}
+
+test "a straight cubic that closes a contour leaves no point" {
+  fin = shape(point(0, 0), [
+    :cubic(point(0, 200), point(100, 300), point(300, 300)),
+    :cubic(point(300, 300), point(300, 0), point(300, 0)),
+    :cubic(point(200.5, 0), point(100.25, 0), point(0, 0)),
+  ])
+
+  expect points_of(fin) == [on(0, 0), off(0, 300), on(300, 300), on(300, 0)]
+  expect convert_to_truetype([fin], 1.0, true)[0].contours
+    == [[on(0, 0), on(300, 0), on(300, 300), off(0, 300)]]
+}
+
+test "a cubic that only looks straight stays a curve" {
+  expect points_of(from_origin(point(33, 17), point(67, 33), point(100, 50)))
+    == [on(0, 0), off(25, 13), off(75, 37), on(100, 50)]
+}
+
+test "a slight bend isn't flattened, however loose the tolerance" {
+  bow = from_origin(point(100, 0.001), point(200, 0.001), point(300, 0))
+  tolerance = each(1.0, 100.0, F64.max_value())
+  expect segments_of(bow, tolerance) is [:quadratic(handles, _)] and handles.size == 1
+  expect points_of(bow, tolerance).map(at => at.is_on_curve) == [true, false, true]
+}
+
+test "a cubic that runs past its end and back stays a curve" {
+  spike = from_origin(point(50, 0), point(150, 0), point(100, 0))
+  expect segments_of(spike) is [:quadratic(handles, _)] and handles.size == 4
+  expect points_of(spike)
+    == [on(0, 0), off(19, 0), off(68, 0), off(107, 0), off(119, 0), on(100, 0)]
+}
+
+test "a cubic that's a single point keeps its handle" {
+  spot = point(5, 5)
+  dot = shape(spot, [:cubic(spot, spot, spot)])
+  expect segments_of(dot) == [:quadratic([spot], spot)]
+  expect points_of(dot) == [on(5, 5), off(5, 5)]
+}
+
+test "neighboring lines aren't merged, and a straight quadratic is kept" {
+  edge = shape(point(0, 0), [
+    :line(point(100, 0)),
+    :cubic(point(100, 0), point(200, 0), point(200, 0)),
+    :quadratic([point(250, 0)], point(300, 0)),
+  ])
+
+  expect segments_of(edge)
+    == [:line(point(100, 0)), :line(point(200, 0)), :quadratic([point(250, 0)], point(300, 0))]
+  expect points_of(edge) == [on(0, 0), on(100, 0), on(200, 0), off(250, 0), on(300, 0)]
+}
+
+test "a straight cubic is refused as any cubic is" {
+  expect convert(stem(), 1e-15) fails :tolerance_too_fine(
+    Place { variant: 0, contour: 0, segment: 0 },
+    _,
+  )
+  expect points_of(from_origin(point(0, 0), point(500, 0), point(500.5, 0))) fails :not_whole(
+    Place { variant: 0, contour: 0, segment: 0 }
+  )
+
+  mixed = [stem(), shape(point(0, 0), [:line(point(500, 0))])]
+  expect convert_all(mixed, 1.0) fails :mismatch(Mismatch { expected: :cubic, found: :line, .. })
+  expect convert_to_truetype(mixed, 1.0, false) fails :mismatch(Mismatch {
+    expected: :cubic,
+    found: :line,
+    ..,
+  })
+}
+
+test "a straight cubic stays a curve if any other variant isn't straight" {
+  var variants = [stem(), stem(), stem()]
+  variants[each(0..3)] = each(
+    from_origin(point(100, 10), point(400, 10), point(500, 0)),
+    from_origin(point(0, 0), point(0, 0), point(0, 0)),
+  )
+
+  for one in convert_all(variants, 1.0) {
+    expect one.contours[0].segments is [:quadratic(handles, _)] and handles.size == 6
+  }
+
+  for one in convert_to_truetype(variants, 1.0, false) {
+    expect one.contours[0].count(at => not at.is_on_curve) == 6
+  }
+}
+
+test "straight variants become lines even if a blend of the cubics would bow" {
+  across = from_origin(point(0, 0), point(0, 0), point(300, 0))
+  up = from_origin(point(0, 300), point(0, 300), point(0, 300))
+  expect convert_all([across, up], 1.0).map(one => one.contours[0].segments)
+    == [[:line(point(300, 0))], [:line(point(0, 300))]]
+}
