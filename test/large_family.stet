@@ -1,5 +1,6 @@
 // Converts a family the size of a large font, and a few curves at nearly the finest tolerance. Then
 // it makes TrueType points of such a family, and of many variants that span the whole grid.
+// Last, it converts a large family of straight cubics in both ways.
 import matchingcurves { Contour, Outline, Point, QuadraticOutline, Segment, point }
 import random
 
@@ -51,10 +52,36 @@ fn list_and_report(variants: [Outline]) {
   )
 }
 
+// Each cubic has its handles three quarters and a quarter of the way to its end.
+fn polygons(contour_count: Size, edges_each: Size, edit rng: random.Rng) -> Outline {
+  contours = List.filled_by(contour_count, _ => {
+    corners = List.filled_by(edges_each + 1, _ => across_the_grid(edit rng))
+    segments = List.filled_by(edges_each, i => {
+      (from, to) = (corners[i], corners[i + 1])
+      Segment.cubic(from.mix(to, 0.75), from.mix(to, 0.25), to)
+    })
+
+    Contour { start: corners[0], segments }
+  })
+
+  Outline { contours }
+}
+
+fn straighten_and_report(variants: [Outline]) {
+  start = Clock.monotonic()
+  converted = matchingcurves.convert_all(variants, 1e-9)
+  elapsed = Clock.monotonic() - start
+  segments = converted.flat_map(shape => shape.contours.flat_map(contour => contour.segments))
+  if segments.any(segment => segment is not :line(_)) { panic("a straight cubic stayed a curve") }
+  Console.print("{segments.size} straight cubics in all, within 1e-9: all lines, in {elapsed}")
+  list_and_report(variants)
+}
+
 fn main() {
   var rng = random.new(1)
   convert_and_report(List.filled_by(4, _ => scribble(10_000, 10, () => anywhere(edit rng))), 1.0)
   convert_and_report(List.filled_by(4, _ => scribble(1, 10, () => anywhere(edit rng))), 1e-10)
   list_and_report(List.filled_by(4, _ => scribble(10_000, 10, () => on_whole_units(edit rng))))
   list_and_report(List.filled_by(500, _ => scribble(10, 10, () => across_the_grid(edit rng))))
+  straighten_and_report(List.filled_by(4, _ => polygons(10_000, 10, edit rng)))
 }
