@@ -5,8 +5,9 @@ import ./fit { Fit, Units }
 import ./outline { Contour, Outline, QuadraticContour, QuadraticOutline, QuadraticSegment }
 import ./piece_count { smallest_count }
 import ./promises {
-  can_blend, curve_at, curve_in, has_fewest_pieces, is_enough, is_fitted, is_too_few, keeps_contour,
-  keeps_outline, keeps_segment, passes_bound,
+  are_all_straight, can_blend, curve_at, curve_in, has_fewest_pieces, has_right_lines, is_enough,
+  is_fitted, is_judged_straight, is_too_few, keeps_contour, keeps_outline, keeps_segment,
+  passes_bound,
 }
 import ./straight { is_straight }
 
@@ -17,6 +18,7 @@ pub fn convert(variants: [Outline], tolerance: F64, units: Units) -> List<Quadra
   claim every v in 0..variants.size { can_blend(result[0], result[v]) }
   claim every v in 0..variants.size { passes_bound(variants[v], result[v], tolerance, units) }
   claim every v in 0..variants.size { has_fewest_pieces(variants, result[v], tolerance, units) }
+  claim every v in 0..variants.size { has_right_lines(variants, result[v]) }
 
   first = variants.first() else return []
 
@@ -27,11 +29,15 @@ pub fn convert(variants: [Outline], tolerance: F64, units: Units) -> List<Quadra
     })
   })
 
-  // Each count is enough for every variant, and no smaller one is.
+  prove every c in 0..counts.size {
+    every s in 0..counts[c].size { (counts[c][s] == 0) == are_all_straight(variants, c, s) }
+  }
+
+  // Each curve's count is enough for every variant, and no smaller one is.
   prove every c in 0..counts.size {
     counts[c].size == first.contours[c].segments.size and every s in 0..counts[c].size {
       (every v in 0..variants.size {
-        if curve_at(variants[v], c, s) is some(curve) {
+        if counts[c][s] > 0 and curve_at(variants[v], c, s) is some(curve) {
           is_enough(counts[c][s], curve, tolerance, units)
         }
       }) and every fewer in 1..counts[c][s] { is_too_few(fewer, variants, c, s, tolerance, units) }
@@ -54,8 +60,9 @@ fn shared_count(
     contour < variant.contours.size and segment < variant.contours[contour].segments.size
   }
 
+  claim (result == 0) == are_all_straight(variants, contour, segment)
   claim every variant in variants {
-    if curve_at(variant, contour, segment) is some(curve) {
+    if result > 0 and curve_at(variant, contour, segment) is some(curve) {
       is_enough(result, curve, tolerance, units)
     }
   }
@@ -65,11 +72,7 @@ fn shared_count(
   }
 
   // A line can't be blended with a curve, so one variant that bends keeps them all curves.
-  all_straight = variants.all(variant => {
-    Cubic.of_segment(variant.contours[contour], segment) is some(curve) and is_straight(curve)
-  })
-
-  if all_straight { return 0 }
+  if variants.all(variant => is_straight_at(variant, contour, segment)) { return 0 }
 
   fits = variants.filter_map(variant => {
     Fit(try Cubic.of_segment(variant.contours[contour], segment), tolerance, units)
@@ -84,6 +87,14 @@ fn shared_count(
   }
 
   smallest_count(fits)
+}
+
+fn is_straight_at(outline: Outline, contour: Size, segment: Size) -> Bool {
+  proved require contour < outline.contours.size
+    and segment < outline.contours[contour].segments.size
+  claim result == (curve_at(outline, contour, segment) is some(curve) and is_judged_straight(curve))
+
+  Cubic.of_segment(outline.contours[contour], segment) is some(curve) and is_straight(curve)
 }
 
 fn convert_outline(
@@ -155,6 +166,7 @@ spec fn is_split(
   tolerance: F64,
   units: Units,
 ) -> Bool {
+  if count == 0 { return segment is :line(_) }
   segment is :quadratic(handles, _)
     and handles.size == count
     and is_fitted(handles, curve, tolerance, units)

@@ -10,8 +10,8 @@ import ./correspondence { all_correspond, is_first_mismatch }
 import ./outline
 import ./problems { is_first_problem }
 import ./promises {
-  can_blend, has_fewest_pieces, is_faithful, is_usable, keeps_outline, passes_bound, piece_end,
-  suits_floats,
+  can_blend, has_fewest_pieces, has_right_lines, is_faithful, is_usable, keeps_outline,
+  passes_bound, piece_end, suits_floats,
 }
 import ./proofs/faithful { passing_is_faithful }
 import ./proofs/listing { faithful_lies_on_grid, listed_family_pairs_up }
@@ -58,6 +58,7 @@ pub fn convert_all(variants: [Outline], tolerance: F64) -> List<QuadraticOutline
     every v in 0..variants.size {
       keeps_outline(variants[v], result[v])
         and can_blend(result[0], result[v])
+        and has_right_lines(variants, result[v])
         and passes_bound(variants[v], result[v], tolerance, :fractional)
         and has_fewest_pieces(variants, result[v], tolerance, :fractional)
     }
@@ -86,6 +87,7 @@ pub fn convert(shape: Outline, tolerance: F64) -> QuadraticOutline fails Problem
     keeps_outline(shape, result) and passes_bound(shape, result, tolerance, :fractional)
   }
 
+  claim if succeeds { has_right_lines([shape], result) }
   claim if succeeds { has_fewest_pieces([shape], result, tolerance, :fractional) }
   claim if succeeds { is_faithful(shape, result, tolerance, :fractional) }
 
@@ -113,6 +115,7 @@ pub fn convert_to_truetype(
         and lists_family(result, outlines, is_reversed)
         and every v in 0..variants.size {
           keeps_outline(variants[v], outlines[v])
+            and has_right_lines(variants, outlines[v])
             and passes_bound(variants[v], outlines[v], tolerance, :whole)
             and has_fewest_pieces(variants, outlines[v], tolerance, :whole)
             and is_faithful(variants[v], outlines[v], tolerance, :whole)

@@ -5,9 +5,10 @@ import ./outline {
   Contour, Handles, Outline, Point, QuadraticContour, QuadraticOutline, QuadraticSegment, Segment,
 }
 import ./piece_count { passes }
+import ./straight { is_straight }
 import ./textbook {
-  box_for, extent_of, fits_in_box, heading_from, on_cubic, on_quadratic, size_of, squared_gap,
-  unit_vector,
+  box_for, extent_of, fits_in_box, heading_from, is_in_box, on_cubic, on_quadratic, size_of,
+  squared_gap, unit_vector,
 }
 import ./truetype_promises { obeys_grid }
 
@@ -64,7 +65,7 @@ pub spec fn keeps_segment(before: Segment, after: QuadraticSegment) -> Bool {
     :quadratic(handles, end) => {
       after is :quadratic(same, kept) and identical(same, handles) and identical(kept, end)
     }
-    :cubic(_, _, end) => after is :quadratic(_, kept) and identical(kept, end)
+    :cubic(_, _, end) => identical(after.end(), end)
   }
 }
 
@@ -85,7 +86,31 @@ pub spec fn handle_count(segment: QuadraticSegment) -> Int {
   if segment is :quadratic(handles, _) { handles.size } else { 0 }
 }
 
-// Every cubic is replaced by the handles for a count that passes the error bound.
+// A cubic has become a line exactly where it's straight in every variant.
+pub spec fn has_right_lines(variants: [Outline], after: QuadraticOutline) -> Bool {
+  every c in 0..after.contours.size {
+    every s in 0..after.contours[c].segments.size {
+      if variants.size > 0 and curve_at(variants[0], c, s) is not none {
+        (after.contours[c].segments[s] is :line(_)) == are_all_straight(variants, c, s)
+      }
+    }
+  }
+}
+
+pub spec fn are_all_straight(variants: [Outline], c: Size, s: Size) -> Bool {
+  every variant in variants {
+    curve_at(variant, c, s) is some(curve) and is_judged_straight(curve)
+  }
+}
+
+// proofs/straight.stet shows what this judgment means.
+pub spec fn is_judged_straight(curve: Cubic) -> Bool {
+  opaque
+  is_straight(curve)
+}
+
+// Every cubic is replaced by the handles for a count that passes the error bound, unless it's
+// straight and has become a line.
 pub spec fn passes_bound(
   before: Outline,
   after: QuadraticOutline,
@@ -95,9 +120,13 @@ pub spec fn passes_bound(
   every c in 0..before.contours.size {
     every s in 0..before.contours[c].segments.size {
       if curve_at(before, c, s) is some(curve) {
-        segment_at(after, c, s) is some(:quadratic(handles, _))
-          and is_fitted(handles, curve, tolerance, units)
-          and is_enough(handles.size, curve, tolerance, units)
+        segment_at(after, c, s) is some(segment) and match segment {
+          :line(_) => is_judged_straight(curve)
+          :quadratic(handles, _) => {
+            is_fitted(handles, curve, tolerance, units)
+              and is_enough(handles.size, curve, tolerance, units)
+          }
+        }
       }
     }
   }
@@ -114,12 +143,37 @@ pub spec fn is_faithful(
   every c in 0..before.contours.size {
     every s in 0..before.contours[c].segments.size {
       if curve_at(before, c, s) is some(curve) {
-        segment_at(after, c, s) is some(:quadratic(handles, _))
-          and stays_close(curve, handles, tolerance)
-          and obeys_units(curve, handles, tolerance, units)
+        segment_at(after, c, s) is some(segment) and match segment {
+          :line(_) => stays_on_line(curve)
+          :quadratic(handles, _) => {
+            stays_close(curve, handles, tolerance) and obeys_units(curve, handles, tolerance, units)
+          }
+        }
       }
     }
   }
+}
+
+// The cubic has no bend or overshoot that the line between its ends would lose.
+pub spec fn stays_on_line(curve: Cubic) -> Bool {
+  opaque
+  curve.start != curve.end
+    and if fits_in_box(curve, 1e300) {
+      is_on_line(curve.first_handle, curve.start, curve.end)
+        and is_on_line(curve.second_handle, curve.start, curve.end)
+    }
+}
+
+// The point is past neither end, and is within 1e-15 of the line's length from a point on it.
+pub spec fn is_on_line(at: Point, start: Point, end: Point) -> Bool {
+  min(start.x, end.x) <= at.x <= max(start.x, end.x)
+    and min(start.y, end.y) <= at.y <= max(start.y, end.y)
+    and if 1e-20 <= box_for(end - start) <= 1e20 { is_share_of(at - start, end - start) }
+}
+
+pub spec fn is_share_of(offset: Point, chord: Point) -> Bool {
+  share = box_for(offset) / box_for(chord)
+  0.0 <= share <= 1.0 and is_in_box(offset - chord * share, 6e-16 * box_for(chord))
 }
 
 pub spec fn obeys_units(curve: Cubic, handles: Handles, tolerance: F64, units: Units) -> Bool {

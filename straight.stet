@@ -2,6 +2,8 @@
 import ./cubic { Cubic, magnitude }
 import ./outline { Point }
 
+part proofs/straight
+
 pub fn is_straight(curve: Cubic) -> Bool {
   curve.start != curve.end
     and lies_between(curve.first_handle, curve.start, curve.end)

@@ -3,9 +3,10 @@ import ../cubic { Cubic }
 import ../fit { Units, passing_keeps_directions, passing_obeys_grid, passing_piece_is_close }
 import ../outline { Handles, Outline, QuadraticOutline }
 import ../promises {
-  curve_at, is_close_at, is_enough, is_faithful, is_fitted, is_ordinary, obeys_units, passes_bound,
-  stays_close,
+  curve_at, is_close_at, is_enough, is_faithful, is_fitted, is_judged_straight, is_ordinary,
+  obeys_units, passes_bound, stays_close, stays_on_line,
 }
+import ../straight { straight_stays_on_line }
 import ../textbook { fits_in_box }
 
 pub proof fn passing_is_faithful(
@@ -16,6 +17,12 @@ pub proof fn passing_is_faithful(
 ) {
   require passes_bound(before, after, tolerance, units)
   claim is_faithful(before, after, tolerance, units)
+
+  prove every curve: Cubic {
+    if is_judged_straight(curve) { stays_on_line(curve) }
+  } by {
+    straight_stays_on_line(curve)
+  }
 
   prove every curve: Cubic {
     every handles: Handles {

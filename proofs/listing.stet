@@ -22,7 +22,9 @@ pub proof fn faithful_lies_on_grid(before: Outline, after: QuadraticOutline, tol
     }
   } by {
     if curve_at(before, c, s) is some(curve) {
-      prove after.contours[c].segments[s] is :quadratic(handles, _) and obeys_grid(curve, handles)
+      prove if after.contours[c].segments[s] is :quadratic(handles, _) {
+        obeys_grid(curve, handles)
+      }
     }
   }
 }
