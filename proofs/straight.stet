@@ -10,6 +10,7 @@ pub proof fn straight_stays_on_line(curve: Cubic) {
   claim stays_on_line(curve)
 
   if fits_in_box(curve, 1e300) {
+    // The argument is the same for both handles.
     between_is_on_line(curve.first_handle, curve.start, curve.end)
     between_is_on_line(curve.second_handle, curve.start, curve.end)
   }
@@ -77,7 +78,6 @@ proof fn plainly_lies_between(handle: Point, start: Point, end: Point) {
     difference_keeps_order(end.x, start.x)
     difference_keeps_order(end.y, start.y)
     if handle == end {
-      prove handle - start == end - start
       same_offset_has_same_slope(handle - start, end - start)
     } else {
       slope_along_axis(handle - start)
