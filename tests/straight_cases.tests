@@ -140,9 +140,50 @@ test "a straight cubic stays a curve if any other variant isn't straight" {
   }
 }
 
-test "straight variants become lines even if a blend of the cubics would bow" {
+fn upright() -> Outline { from_origin(point(0, 0), point(0, 600), point(0, 600)) }
+fn slanted() -> Outline { from_origin(point(40, 200), point(80, 400), point(120, 600)) }
+
+// Whether a family of single cubics comes back as lines, having checked that the variants and the
+// calls all agree.
+fn are_lines(variants: [Outline], tolerance: F64 = 1.0) -> Bool {
+  converted = convert_all(variants, tolerance).map(one => one.contours[0].segments[0])
+  listed = convert_to_truetype(variants, tolerance, false).map(one => one.contours[0])
+  is_line = converted[0] is :line(_)
+  for v, variant in variants {
+    expect (converted[v] == :line(variant.contours[0].segments[0].end())) == is_line
+    expect listed[v].all(at => at.is_on_curve) == is_line
+  }
+
+  is_line
+}
+
+test "straight variants stay curves if a blend of them would bow" {
+  stems = [upright(), slanted()]
+  for one in convert_all(stems, 1.0) {
+    expect one.contours[0].segments is [:quadratic(handles, _)] and handles.size == 7
+  }
+
+  listed = convert_to_truetype(stems, 1.0, false).map(one => one.contours[0])
+  expect listed[0] == [on(0, 0)] + [1, 87, 224, 376, 513, 599].map(y => off(0, y)) + [on(0, 600)]
+  expect listed[1]
+    == [on(0, 0)] + [10, 30, 50, 70, 90, 110].map(x => off(x, 5 * x)) + [on(120, 600)]
+  expect not are_lines(stems, 100.0)
+  expect are_lines([upright()]) and are_lines([slanted()])
+
   across = from_origin(point(0, 0), point(0, 0), point(300, 0))
   up = from_origin(point(0, 300), point(0, 300), point(0, 300))
-  expect convert_all([across, up], 1.0).map(one => one.contours[0].segments)
-    == [[:line(point(300, 0))], [:line(point(0, 300))]]
+  expect not are_lines([across, up])
+}
+
+test "straight variants are lines if they all run the same way, or are all spaced alike" {
+  parallel = shape(point(50, 0), [:cubic(point(50, 100), point(50, 450), point(50, 700))])
+  alike = from_origin(point(0, 0), point(120, 600), point(120, 600))
+  expect are_lines([upright(), parallel]) and are_lines([upright(), alike])
+  expect not are_lines([upright(), parallel, alike])
+}
+
+test "opposite directions aren't the same" {
+  right = from_origin(point(0, 0), point(300, 0), point(300, 0))
+  expect not are_lines([right, from_origin(point(-100, 0), point(-200, 0), point(-300, 0))])
+  expect are_lines([right, from_origin(point(0, 0), point(-300, 0), point(-300, 0))])
 }
