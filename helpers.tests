@@ -37,6 +37,20 @@ pub fn quadratic_at(start: Point, handle: Point, end: Point, t: F64) -> Point {
 
 pub fn distance(a: Point, b: Point) -> F64 { (a.x - b.x).hypot(a.y - b.y) }
 
+// Returns the distance to the nearest point between a line's ends.
+pub fn distance_to_line(at: Point, start: Point, end: Point) -> F64 {
+  length = distance(start, end)
+  if length == 0.0 { return distance(at, start) }
+  (offset, heading) = (at - start, (end - start) / length)
+  distance(offset, heading * offset.dot(heading).clamp(0.0, length))
+}
+
+pub fn largest_coordinate(curve: Cubic) -> F64 {
+  var size = 0.0
+  for at in curve.points() { size = max(size, at.max_abs_component()) }
+  size
+}
+
 // Returns the largest distance that sampling finds between a cubic and the pieces that replace it.
 pub fn sampled_error(curve: Cubic, handles: [Point], samples: Size = 64) -> F64 {
   last = handles.size - 1
@@ -66,6 +80,31 @@ pub fn is_exactly_straight(curve: Cubic) -> Bool {
     (u, v) = whole_offset(curve.start, handle)
     u * y == v * x and 0 <= u * x + v * y <= x * x + y * y
   })
+}
+
+// Whether the variants of a cubic with whole coordinates should become lines, worked out in Ints.
+pub fn should_be_lines(curves: [Cubic]) -> Bool {
+  curves.all(is_exactly_straight)
+    and (curves.all(curve => whole_direction(curve) == whole_direction(curves[0]))
+      or curves.all(curve => whole_spacing(curve) == whole_spacing(curves[0])))
+}
+
+fn whole_direction(curve: Cubic) -> (Int, Int) {
+  lowest_terms(whole_offset(curve.start, curve.end))
+}
+
+// Returns how far along each handle is, as a fraction.
+fn whole_spacing(curve: Cubic) -> List<(Int, Int)> {
+  (x, y) = whole_offset(curve.start, curve.end)
+  [curve.first_handle, curve.second_handle].map(handle => {
+    (u, v) = whole_offset(curve.start, handle)
+    lowest_terms((u * x + v * y, x * x + y * y))
+  })
+}
+
+fn lowest_terms(ratio: (Int, Int)) -> (Int, Int) {
+  factor = ratio.0.gcd(ratio.1)
+  (ratio.0 / factor, ratio.1 / factor)
 }
 
 fn whole_offset(from: Point, to: Point) -> (Int, Int) {

@@ -1,0 +1,124 @@
+// Blends of straight and nearly straight cubics, through the public calls.
+import random
+import ./matchingcurves { Contour, Outline, Point, convert_all, convert_to_truetype, point }
+import ./cubic as geometry { Cubic }
+import ./helpers {
+  cubic, cubic_at, distance_to_line, largest_coordinate, sampled_error, should_be_lines,
+}
+
+fn shape(curve: Cubic) -> Outline {
+  Cubic { start, first_handle, second_handle, end } = curve
+  Outline { contours: [Contour { start, segments: [:cubic(first_handle, second_handle, end)] }] }
+}
+
+// Returns each variant's new handles, of which a line has none.
+fn fractional_handles(curves: [Cubic], tolerance: F64) -> List<List<Point>> {
+  convert_all(curves.map(shape), tolerance).map(one => {
+    if one.contours[0].segments[0] is :quadratic(handles, _) { copy handles[..] } else { [] }
+  })
+}
+
+fn whole_handles(curves: [Cubic], tolerance: F64) -> List<List<Point>> {
+  convert_to_truetype(curves.map(shape), tolerance, false).map(one => {
+    one.contours[0].filter(at => not at.is_on_curve).map(at => point(F64(at.x), F64(at.y)))
+  })
+}
+
+fn blend(points: [Point], weights: [F64]) -> Point {
+  var sum = point(0, 0)
+  for v, weight in weights { sum += points[v] * (weight / weights.sum()) }
+  sum
+}
+
+// Tries the average of all the variants and that of each pair. A line is judged by the ground that
+// it covers, and a curve at each parameter.
+fn expect_close_blends(curves: [Cubic], handles: [List<Point>], tolerance: F64) {
+  n = curves.size
+  pairs = List.filled_by(n * n, i => {
+    List.filled_by(n, v => if v == i / n or v == i % n { 1.0 } else { 0.0 })
+  })
+
+  for weights in pairs + [List.filled(n, 1.0)] {
+    p = List.filled_by(4, i => blend(curves.map(curve => curve.points()[i]), weights))
+    original = cubic(p[0], p[1], p[2], p[3])
+    if handles[0].is_empty() {
+      for step in 0..=16 {
+        expect distance_to_line(cubic_at(original, F64(step) / 16.0), p[0], p[3]) <= tolerance
+      }
+    } else {
+      blended = List.filled_by(handles[0].size, i => blend(handles.map(one => one[i]), weights))
+      expect sampled_error(original, blended, 8) <= tolerance
+    }
+  }
+}
+
+fn edge(start: Point, chord: Point, first: F64, second: F64) -> Cubic {
+  cubic(start, start + chord * first, start + chord * second, start + chord)
+}
+
+// There are few enough directions and spacings that variants often share one.
+data WholeEdge { way: Way, length: Quarters, first: Quarters, second: Quarters, start: [i8; 2] }
+type Way = up | down | slanted | across
+type Quarters = Int where 0 <= it <= 4
+
+fn WholeEdge.cubic(self) -> Cubic {
+  stride = match @way {
+    :up => point(0, 20)
+    :down => point(0, -20)
+    :slanted => point(4, 20)
+    :across => point(-12, 4)
+  }
+
+  start = point(F64(@start[0]), F64(@start[1]))
+  edge(start, stride * F64(7 * @length + 1), F64(@first) / 4.0, F64(@second) / 4.0)
+}
+
+test "whole edges become lines by the rule, and blend within the tolerance" (
+  edges: [WholeEdge; 3],
+) {
+  // Either some variants are given the first one's direction, or some are given its spacing.
+  var family = copy edges[..each(2, 3)]
+  (turned, spaced) = each((1, 1), (2, 1), (3, 1), (1, 2), (1, 3))
+  for v, edit other in family {
+    if v < turned { other.way = edges[0].way }
+    if v < spaced {
+      other = WholeEdge { ..other, first: edges[0].first, second: edges[0].second }
+    }
+  }
+
+  curves = family.map(one => one.cubic())
+  for handles in [fractional_handles(curves, 1.0), whole_handles(curves, 1.0)] {
+    expect_close_blends(curves, handles, 1.0)
+    expect handles[0].is_empty() == should_be_lines(curves)
+  }
+}
+
+fn anywhere(edit rng: random.Rng) -> Point { point(rng.float() - 0.5, rng.float() - 0.5) }
+
+// Returns a number from 1 down to far below rounding, with every size as likely.
+fn any_size(edit rng: random.Rng) -> F64 { 0.5.pow(rng.float() * 64.0) }
+
+test "lines blend within the finest tolerance, however nearly their cubics agree" (seed: u16) {
+  var rng = random.new(seed)
+  scale = each(1e-300, 1.0, 1e290)
+  for _ in 0..20 {
+    (way, first, second) = (anywhere(edit rng), rng.float(), rng.float())
+    (turn, slide) = (any_size(edit rng), any_size(edit rng))
+    curves = List.filled_by(2 + rng.below(3), _ => {
+      // Rounding blurs a short edge, so that it can agree with two that don't agree together.
+      length = if rng.below(3) == 0 { any_size(edit rng) } else { 1.0 }
+      edge(
+        anywhere(edit rng) * scale,
+        (way + anywhere(edit rng) * turn) * (length * scale),
+        first + (rng.float() - first) * slide,
+        second + (rng.float() - second) * slide,
+      )
+    })
+
+    size = curves.map(largest_coordinate).max() else panic("there are no variants")
+    is_line = fractional_handles(curves, size)[0].is_empty()
+    expect fractional_handles(curves.reversed(), size)[0].is_empty() == is_line
+    tolerance = size * if is_line { 5.7e-14 } else { 0.01 }
+    expect_close_blends(curves, fractional_handles(curves, tolerance), tolerance)
+  }
+}
