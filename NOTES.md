@@ -1,8 +1,7 @@
 # Notes
 
 ## Open questions about the spec
-- **What if a cubic is straight in only some variants?** The ticket would make it a line in those, but a line can't be blended with a curve (rule 1), and the others can't be flattened (rule 8). So it stays a curve in all of them. The straight ones are fitted like any cubic, and can set the count.
-- **Should cubics stay curves if they're all straight, but their blends aren't?** That takes different directions and differently spaced handles. (0, 0), (0, 0), (0, 0), (300, 0) and (0, 0), (0, 300), (0, 300), (0, 300) are both straight, but their average bows by 80 units. The ticket says that spacing doesn't matter, so they become lines, and their blends lose that bow.
+None.
 
 ## Rules that must always hold
 1. My variants can still be blended: they come back with the same kinds of segments in the same order, and with the same number of handles in each. As TrueType points, they have the same number in each contour, on and off the curve in the same order.
@@ -13,16 +12,17 @@
 6. If my variants don't correspond, they're refused, and I'm told the first contour and segment that differ.
 7. A line that replaces my cubic covers the same ground, between the very same endpoints.
 8. A real bend is never flattened into a line, however loose the tolerance.
+9. A blend of my converted variants never strays from the same blend of my originals by more than the tolerance, even where cubics became lines.
 
 ## Other rules
-- Error is the distance between the cubic and the curve that replaces it, at the same parameter. A line that replaces a straight cubic counts as no error.
+- Error is the distance between the cubic and the curve that replaces it, at the same parameter. A line that replaces a straight cubic, or a blend of such lines, is judged only by the ground that it covers. A blend is a weighted average, with no weight below 0.
 - The count is the smallest for equal steps of the parameter and the package's own handles. There's no slow search for better ones.
 - In `convert` and `convert_all`, a single piece may turn an end by no more than README.md's figure, and directions needn't survive rounding.
 - Blends needn't keep end directions.
 - An original endpoint is never left out for lying midway between two handles.
 - Refusals go by what's passed in. A line doesn't correspond to a curve, even a straight one, and a tolerance can be too fine for a straight cubic.
 - If a cubic's handle lies on its endpoint, the direction there is toward the next control point that doesn't. A new handle is never put on the endpoint that it's next to, unless the whole curve is one point. One that would fall very near is moved out along the tangent, by at most an eighth of the tolerance before any rounding to whole units. That counts toward the error, so it can cost a piece. The exception is a lone handle where two tangents cross, which has to stay there.
-- In all three conversions, a cubic that's straight in every variant becomes a line to the same end. It's straight if its ends differ, and both handles lie on the line between them, ends included, in either order. The tolerance plays no part. This is exact for whole coordinates in TrueType's range, and README.md gives the limit for others.
+- In all three conversions, a cubic that's straight in every variant becomes a line to the same end, if the variants all run in the same direction, or each handle is the same fraction of the way along in all of them. Opposite directions aren't the same. Otherwise it stays a curve in all, where a straight variant is fitted like any cubic, and can set the count. It's straight if its ends differ, and both handles lie on the line between them, ends included, in either order. The tolerance plays no part. This is exact for whole coordinates in TrueType's range, and README.md gives the limit for others.
 - Neighboring lines aren't merged, and a quadratic is kept even if it's straight.
 - In `convert` and `convert_all`, a cubic whose tangents don't meet ahead of both ends, such as an S, takes at least two pieces at any tolerance, unless it's straight to within README.md's figure for one piece. A tangent that misses the other endpoint by under about 1e-14 of the curve's largest coordinate counts as meeting there, and not ahead of it.
 - Variants correspond only if the same contours are closed, and their quadratic segments have the same numbers of handles. A contour's points aren't rotated or reversed to find a match.

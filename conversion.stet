@@ -9,7 +9,7 @@ import ./promises {
   is_fitted, is_judged_straight, is_too_few, keeps_contour, keeps_outline, keeps_segment,
   passes_bound,
 }
-import ./straight { is_straight }
+import ./straight { Range, is_straight }
 
 pub fn convert(variants: [Outline], tolerance: F64, units: Units) -> List<QuadraticOutline> {
   proved require all_correspond(variants)
@@ -71,8 +71,7 @@ fn shared_count(
     is_too_few(fewer, variants, contour, segment, tolerance, units)
   }
 
-  // A line can't be blended with a curve, so one variant that bends keeps them all curves.
-  if variants.all(variant => is_straight_at(variant, contour, segment)) { return 0 }
+  if become_lines(variants, contour, segment) { return 0 }
 
   fits = variants.filter_map(variant => {
     Fit(try Cubic.of_segment(variant.contours[contour], segment), tolerance, units)
@@ -89,12 +88,25 @@ fn shared_count(
   smallest_count(fits)
 }
 
-fn is_straight_at(outline: Outline, contour: Size, segment: Size) -> Bool {
-  proved require contour < outline.contours.size
-    and segment < outline.contours[contour].segments.size
-  claim result == (curve_at(outline, contour, segment) is some(curve) and is_judged_straight(curve))
+// Whether the segments at one place are cubics that are straight, and stay so in every blend.
+fn become_lines(variants: [Outline], contour: Size, segment: Size) -> Bool {
+  proved require every variant in variants {
+    contour < variant.contours.size and segment < variant.contours[contour].segments.size
+  }
 
-  Cubic.of_segment(outline.contours[contour], segment) is some(curve) and is_straight(curve)
+  // Comparing each variant with just the first wouldn't do, since a very short edge can agree with
+  // two that don't agree together.
+  var directions = Range.everything(), spacings = Range.everything()
+  for variant in variants {
+    curve = Cubic.of_segment(variant.contours[contour], segment) else return false
+
+    // A line can't be blended with a curve, so one variant that bends keeps them all curves.
+    if not is_straight(curve) { return false }
+    directions = directions.overlap(straight.directions(curve))
+    spacings = spacings.overlap(straight.spacings(curve))
+  }
+
+  directions.has_any() or spacings.has_any()
 }
 
 fn convert_outline(

@@ -1,6 +1,6 @@
 import ./helpers {
-  GridCubic, GridPoint, cubic, direction_error, distance, expect_directions_kept,
-  is_exactly_straight, sampled_error, suits_truetype,
+  GridCubic, GridPoint, cubic, direction_error, distance, expect_directions_kept, sampled_error,
+  should_be_lines, suits_truetype,
 }
 
 // A quarter of a disk.
@@ -101,13 +101,18 @@ fn MovingContour.at(self, v: Int) -> Contour {
   Contour { start: @start.at(v), segments, is_closed: @is_closed }
 }
 
-// Says of each segment in one contour whether it's a straight cubic in every variant.
+// Says of each segment in one contour whether it's a cubic that should become a line.
 fn straight_places(variants: [Outline], c: Size) -> List<Bool> {
-  List.filled_by(variants[0].contours[c].segments.size, s => variants.all(variant => {
-    contour = variant.contours[c]
-    start = if s == 0 { contour.start } else { contour.segments[s - 1].end() }
-    contour.segments[s] is :cubic(a, b, end) and is_exactly_straight(cubic(start, a, b, end))
-  }))
+  List.filled_by(variants[0].contours[c].segments.size, s => {
+    curves = variants.filter_map(variant => {
+      contour = variant.contours[c]
+      start = if s == 0 { contour.start } else { contour.segments[s - 1].end() }
+      :cubic(a, b, end) = contour.segments[s] else return none
+      cubic(start, a, b, end)
+    })
+
+    not curves.is_empty() and should_be_lines(curves)
+  })
 }
 
 fn expect_faithful(
@@ -392,9 +397,7 @@ test "a blend of curves is close to the blend of originals" (
 ) {
   (p, q, share) = (one.cubic().points(), other.cubic().points(), F64(at) / 255.0)
   var variants = [p, q].map(four => one_curve(four[0], four[1], four[2], four[3]))
-  if is_exactly_straight(one.cubic()) and is_exactly_straight(other.cubic()) {
-    variants.push(dot())
-  }
+  if should_be_lines([one.cubic(), other.cubic()]) { variants.push(dot()) }
 
   results = convert_all(variants, 0.5)
   (from, to) = (only_handles(results[0]), only_handles(results[1]))

@@ -1,13 +1,61 @@
-// Decides whether a cubic draws nothing but the line between its ends.
+// Decides whether a cubic draws nothing but the line between its ends, and whether a blend of such
+// cubics does too.
 import ./cubic { Cubic, magnitude }
-import ./outline { Point }
+import ./outline { Point, point }
 
 part proofs/straight
+
+// How far rounding may seem to have moved a point along either axis, as a share of its cubic's
+// largest coordinate. What that hides in a blend has to stay well under the finest tolerance.
+const allowance = 5e-15
+
+// The pairs of numbers from `low` to `high`, any of which a measurement could be but for rounding.
+pub data Range { low: Point, high: Point }
 
 pub fn is_straight(curve: Cubic) -> Bool {
   curve.start != curve.end
     and lies_between(curve.first_handle, curve.start, curve.end)
     and lies_between(curve.second_handle, curve.start, curve.end)
+}
+
+// Returns the directions in which a straight cubic could be said to run.
+pub fn directions(curve: Cubic) -> Range { Range.around(slope(curve.end - curve.start), curve) }
+
+// Returns the fractions of the way along at which a straight cubic's two handles could be.
+pub fn spacings(curve: Cubic) -> Range {
+  (start, chord) = (curve.start, curve.end - curve.start)
+  first = share_along(curve.first_handle - start, chord)
+  second = share_along(curve.second_handle - start, chord)
+  Range.around(point(first, second), curve)
+}
+
+// The shorter a cubic is beside its coordinates, the less exactly it can be measured.
+fn Range.around(measured: Point, curve: Cubic) -> Range {
+  blur = allowance * (largest_coordinate(curve) / magnitude(curve.end - curve.start))
+  Range { low: measured - point(blur, blur), high: measured + point(blur, blur) }
+}
+
+pub fn Range.everything() -> Range {
+  far = point(F64.infinity(), F64.infinity())
+  Range { low: -far, high: far }
+}
+
+pub fn Range.overlap(self, other: Range) -> Range {
+  Range { low: @low.max(other.low), high: @high.min(other.high) }
+}
+
+pub fn Range.has_any(self) -> Bool { @low.x <= @high.x and @low.y <= @high.y }
+
+// Returns the share of a chord that's level with an offset, along the chord's longer axis. Beyond
+// either end, it's that end's.
+fn share_along(offset: Point, chord: Point) -> F64 {
+  share = if chord.x.abs() >= chord.y.abs() { offset.x / chord.x } else { offset.y / chord.y }
+  share.clamp(0.0, 1.0)
+}
+
+fn largest_coordinate(curve: Cubic) -> F64 {
+  ends = max(magnitude(curve.start), magnitude(curve.end))
+  max(ends, max(magnitude(curve.first_handle), magnitude(curve.second_handle)))
 }
 
 fn lies_between(handle: Point, start: Point, end: Point) -> Bool {

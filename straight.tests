@@ -1,5 +1,5 @@
 import random
-import ./helpers { GridCubic, cubic, is_exactly_straight }
+import ./helpers { GridCubic, cubic, is_exactly_straight, should_be_lines }
 import ./outline { point }
 
 test "every cubic on a small grid is judged exactly" {
@@ -67,4 +67,19 @@ test "a handle that's off by 1e-15 of the length is a bend, at any scale" (seed:
   p = [start, on_line, on_line + away, end].map(at => at * scale)
   expect is_straight(cubic(p[0], p[1], p[1], p[3]))
   expect not is_straight(cubic(p[0], p[1], p[2], p[3]))
+}
+
+fn share_a_direction(a: Cubic, b: Cubic) -> Bool { directions(a).overlap(directions(b)).has_any() }
+fn share_a_spacing(a: Cubic, b: Cubic) -> Bool { spacings(a).overlap(spacings(b)).has_any() }
+
+test "the least difference in direction or spacing that TrueType's grid can hold counts" {
+  // The two directions differ by 5e-10 radians, and the two spacings by 9e-10.
+  corner = point(-16384, -16384)
+  (far, near) = (point(16383, 16382), point(16382, 16381))
+  (a, b) = (cubic(corner, corner, far, far), cubic(corner, corner, corner, near))
+  expect not share_a_direction(a, b) and not should_be_lines([a, b])
+
+  across = cubic(corner, corner, point(16382, -16384), point(16383, -16384))
+  up = cubic(corner, corner, point(-16384, 16381), point(-16384, 16382))
+  expect not share_a_spacing(across, up) and not should_be_lines([across, up])
 }
