@@ -113,15 +113,26 @@ test "only one repeat of the start is left out, and no endpoint that's between t
     == [on(0, 0), off(0, 4), on(4, 4), off(8, 4), on(8, 0)]
 }
 
-test "a handle that's one unit long can turn an end by 45 degrees" {
-  (start, handle) = (point(0, 0), point(100, 100))
-  expect handles_for(start, start, handle, point(300, 200))[0] == point(1, 0)
+test "a short handle on a diagonal stays on it" {
+  (start, handle, end) = (point(0, 0), point(100, 100), point(300, 200))
+  expect handles_for(start, point(1, 1), handle, end)
+    == [point(1, 1), point(67, 59), point(200, 150)]
+  expect handles_for(end, handle, start, start) == [point(200, 150), point(67, 58), point(1, 1)]
+  expect handles_for(start, start, handle, end)[0] == point(1, 1)
 
   // This one is straight, so it's only a curve beside a variant that isn't.
   straight = shape(start, [:cubic(start, handle, point(300, 300))])
   dot = shape(start, [:cubic(start, start, start)])
   expect convert_to_truetype([straight, dot], 1.0, false)[0].contours
-    == [[on(0, 0), off(1, 0), on(300, 300)]]
+    == [[on(0, 0), off(1, 1), on(300, 300)]]
+}
+
+test "a handle steps off its endpoint along a diagonal or an axis, whichever is nearer" {
+  start = point(0, 0)
+  expect handles_for(start, start, point(-100, 60), point(-300, 100))
+    == [point(-1, 1), point(-67, 33), point(-200, 80)]
+  expect handles_for(start, start, point(100, 30), point(300, 200))
+    == [point(1, 0), point(38, 15), point(113, 57), point(225, 136)]
 }
 
 test "an error of exactly the tolerance costs a piece, as the check allows for rounding" {
