@@ -1,5 +1,6 @@
 import ./helpers {
   GridCubic, GridPoint, cubic, direction_error, distance, peak_error, sampled_error, tangents_meet,
+  turn,
 }
 import ./outline { point }
 
@@ -152,4 +153,35 @@ test "rounding never takes a passing count beyond the tolerance" (grid: GridCubi
   handles = Fit(far, high).handles(count).map(handle => handle - shift)
   expect Fit(far, high).all_pass(count)
   expect peak_error(grid.cubic(), handles) <= high
+}
+
+// Expects a whole handle to be the plain one rounded, or if that won't do, to be the neighbor of
+// its endpoint that turns the end least.
+fn expect_best_placed(handle: Point, plain: Point, endpoint: Point, others: [Point]) {
+  rounded = plain.map(F64.round_half_ceiling)
+  if rounded != endpoint and [rounded.x, rounded.y].all(n => -16384.0 <= n <= 16383.0) {
+    expect handle == rounded
+    return
+  }
+
+  around = List.filled_by(9, i => endpoint + point(F64(i % 3 - 1), F64(i / 3 - 1)))
+  neighbors = around.filter(at => at != endpoint)
+  expect neighbors.min_by(at => turn(endpoint, others, at)) == handle
+}
+
+test "a whole handle that has to move turns its end as little as it can" (grid: GridCubic) {
+  // The start's own handle is on it or near it. At the grid's corner, a loose tolerance can push
+  // the new one out of range.
+  [a, b, c, d] = grid.cubic().points()
+  (shift, tolerance) = each((point(0, 0), 1.0), (point(16382, -16383) - a, 1e5))
+  p = [a, a.mix(b, each(0.0, 0.002, 0.01)), c, d].map(at => {
+    (at + shift).map(n => n.clamp(-16384.0, 16383.0))
+  })
+
+  (curve, count) = (cubic(p[0], p[1], p[2], p[3]), each(2, 3, 9))
+  if curve.start_direction() is none { return }  // A point has no direction to keep.
+  for (facing, index) in [(curve, 0), (curve.reversed(), count - 1)] {
+    handle = Fit(facing, tolerance, :whole).handles(count)[index]
+    expect_best_placed(handle, Fit(facing, tolerance).handles(count)[index], p[0], p[1..])
+  }
 }

@@ -185,7 +185,8 @@ fn is_on_course(endpoint: Point, others: [Point], handle: Point) -> Bool {
   angle.cos() > 0.0 and distance(handle, endpoint) * angle.sin().abs() <= 0.75
 }
 
-fn turn(endpoint: Point, others: [Point], handle: Point) -> F64 {
+// Returns the angle by which a handle changes the direction at an endpoint.
+pub fn turn(endpoint: Point, others: [Point], handle: Point) -> F64 {
   toward = tangent(endpoint, others) else return 0.0
   expect handle != endpoint
   angle = (bearing(toward) - bearing(handle - endpoint)).abs()
