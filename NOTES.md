@@ -13,6 +13,7 @@ None.
 7. A line that replaces my cubic covers the same ground, between the very same endpoints.
 8. A real bend is never flattened into a line, however loose the tolerance.
 9. A blend of my converted variants never strays from the same blend of my originals by more than the tolerance, even where cubics became lines.
+10. Every request that isn't refused gets an answer within the tolerance, down to a tolerance of 1 in TrueType points.
 
 ## Other rules
 - Error is the distance between the cubic and the curve that replaces it, at the same parameter. A line that replaces a straight cubic, or a blend of such lines, is judged only by the ground that it covers. A blend is a weighted average, with no weight below 0.
@@ -32,6 +33,6 @@ None.
 - Of several problems, in `convert` and `convert_all`, a bad tolerance is reported first, then a mismatch, and then the first segment with a bad coordinate or too fine a tolerance, by variant and then by contour.
 
 ## Other rules for TrueType points
-- At each count, the handles are those that `convert_all` would place, rounded to the nearest unit with halves upward. A first or last handle that would land on its endpoint, or out of range, goes one unit from that endpoint instead, along the axis that's nearest to the tangent, or along x if both are as near. No other positions are tried, so (0, 0), (33, 17), (67, 33), (100, 50) still takes two pieces.
+- At each count, the handles are those that `convert_all` would place, rounded to the nearest unit with halves upward. A first or last handle that would land on its endpoint, or out of range, goes instead to whichever of that endpoint's eight neighbors is nearest in direction to the tangent. A lone handle that's out of range goes next to the start. No other positions are tried, so (0, 0), (33, 17), (67, 33), (100, 50) still takes two pieces.
 - Every cubic's coordinates have to be in range, its handles' too, and 16383.5 is out of range.
 - A tolerance that's under 1 or isn't finite is reported first, then a mismatch, and then the first bad place, by variant, contour and segment. A start is judged wholly before the rest of segment 0, so a start that isn't whole is reported ahead of a handle there that's out of range. Within a start or a segment, out of range comes before not whole. An open contour is refused even if it ends at its start.

@@ -139,8 +139,10 @@ fn Fit.handle(self, count: Count, index: Size) -> Point {
   }
 }
 
-// Rounding moves a handle by at most 0.71, and a step leaves an outer one at most 1 from where it
-// belongs. Together they move a curve by under 0.88, so enough pieces pass at a tolerance of 1.
+// Rounding moves a handle by at most 0.71, but a diagonal step can leave an outer one 1.42 from
+// where it belongs. Together they can move a curve by over 1, which costs pieces. As the count
+// grows, though, the next handle comes to belong three times as far out as the outer one, so they
+// can't both be that far off. The most is then 0.99, and enough pieces pass at a tolerance of 1.
 fn Fit.whole_handle(self, count: Count, index: Size) -> Point {
   handle = grid.nearest(@unrounded_handle(count, index))
 

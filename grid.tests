@@ -3,11 +3,17 @@ test "halves are rounded upward" {
   expect nearest(point(0.5.nextafter(0.0), -0.51)) == point(0, -1)
 }
 
-test "a step follows the nearest axis" {
+test "a step follows the nearest axis or diagonal" {
   from = point(10, 20)
-  expect step_along(from, point(-0.8, 0.6)) == point(9, 20)
-  expect step_along(from, point(-0.6, 0.8)) == point(10, 21)
-  expect step_along(from, point(1, -1).normalize_or_zero()) == point(11, 20)
+  expect step_along(from, point(-0.8, 0.6)) == point(9, 21)
+  expect step_along(from, point(-0.6, 0.8)) == point(9, 21)
+  expect step_along(from, point(1, -1).normalize_or_zero()) == point(11, 19)
+
+  // These are a hair to either side of 22.5 degrees.
+  expect step_along(from, point(-33461, 13860).normalize_or_zero()) == point(9, 20)
+  expect step_along(from, point(-13860, 5741).normalize_or_zero()) == point(9, 21)
+  expect step_along(from, point(13860, -33461).normalize_or_zero()) == point(10, 19)
+  expect step_along(from, point(5741, -13860).normalize_or_zero()) == point(11, 19)
   expect step_along(from, point(0, 0)) == from
 }
 

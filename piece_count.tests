@@ -115,7 +115,7 @@ test "every curve in a tiny box is fitted in whole units, all at one count" {
   end = each(point(0, 0), point(1, 0), point(-1, 1), point(1, 2))
   curves = handles.flat_map(a => handles.map(b => cubic(point(0, 0), a, b, end)))
   for curve in curves { _ = checked_whole_count([curve], 1.0) }
-  expect checked_whole_count(curves, 1.0) <= 4
+  expect checked_whole_count(curves, 1.0) == 6
 }
 
 fn near_an_edge(edit rng: random.Rng) -> Point {
@@ -132,6 +132,27 @@ test "huge curves along the grid's edges are fitted inside it, many at a time" (
   })
 
   expect checked_whole_count(curves, each(1.0, 50.0, F64.max_value())) < 400
+}
+
+test "diagonal steps pass at a tolerance of 1, however many variants need them" {
+  set_time_limit(120s)
+
+  // A step is farthest off where the handle after it rounds outward too. Of these short handles and
+  // sharp bends, some do at nearly every count.
+  (start, end) = (point(0, 0), point(16383, -16384))
+  lengths = List.filled_by(40, i => if i == 0 { 1e-9 } else { 1.2.powi(i) })
+  bends = [-16384.0, -5000.0, -900.0, 30.0, 2000.0, 16383.0]
+  way = each(1.0, -1.0)
+  curves = lengths.flat_map(length => bends.map(bend => {
+    cubic(start, point(length, length) * way, point(bend, bend), end)
+  }))
+
+  count = smallest_count(curves.map(curve => Fit(curve, 1.0, :whole)))
+  expect count < 2000
+  for curve in curves {
+    handles = Fit(curve, 1.0, :whole).handles(count)
+    expect suits_truetype(curve, handles) and sampled_error(curve, handles, 6) <= 1.0
+  }
 }
 
 test "a loose tolerance doesn't push a short handle off the grid" {
