@@ -187,3 +187,29 @@ test "opposite directions aren't the same" {
   expect not are_lines([right, from_origin(point(-100, 0), point(-200, 0), point(-300, 0))])
   expect are_lines([right, from_origin(point(0, 0), point(-300, 0), point(-300, 0))])
 }
+
+fn at_thirds() -> Outline {
+  (a, b) =
+    (point(133.33333333333334, 233.33333333333334), point(166.66666666666669, 466.6666666666667))
+  shape(point(100, 0), [:cubic(a, b, point(200, 700))])
+}
+
+test "a slanted edge with its handles at thirds is a line, alone or beside another" {
+  expect segments_of(at_thirds()) == [:line(point(200, 700))]
+  expect points_of(at_thirds()) == [on(100, 0), on(200, 700)]
+
+  (a, b) =
+    (point(153.33333333333334, 236.66666666666666), point(196.66666666666669, 473.3333333333333))
+  expect are_lines([at_thirds(), shape(point(110, 0), [:cubic(a, b, point(240, 710))])])
+}
+
+test "a level edge whose handles are off by rounding is a line" {
+  (a, b) = (point(100, 0.10000000000000002), point(200, 0.10000000000000002))
+  expect segments_of(shape(point(0, 0.1), [:cubic(a, b, point(300, 0.1))]))
+    == [:line(point(300, 0.1))]
+}
+
+test "a handle that's 1e-9 to the side, or past the end, keeps a curve" {
+  (a, b) = each((point(100, 1e-9), point(200, 0)), (point(100, 0), point(300.000000001, 0)))
+  expect not are_lines([from_origin(a, b, point(300, 0))], each(1.0, 100.0))
+}
