@@ -122,3 +122,23 @@ test "lines blend within the finest tolerance, however nearly their cubics agree
     expect_close_blends(curves, fractional_handles(curves, tolerance), tolerance)
   }
 }
+
+test "edges that agree but for rounding are lines, at any size and position" (seed: u16) {
+  var rng = random.new(seed)
+  scale = each(1e-280, 1.0, 1e290)
+  is_parallel = each(true, false)
+  for _ in 0..20 {
+    (way, first, second) = (anywhere(edit rng), rng.float(), rng.float())
+    curves = List.filled_by(1 + rng.below(4), _ => {
+      size = scale * any_size(edit rng)
+      (start, length) = (anywhere(edit rng) * size, size * 0.5.pow(rng.float() * 30.0))
+      if is_parallel {
+        edge(start, way * length, rng.float(), rng.float())
+      } else {
+        edge(start, anywhere(edit rng) * length, first, second)
+      }
+    })
+
+    expect fractional_handles(curves, scale).all(handles => handles.is_empty())
+  }
+}

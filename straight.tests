@@ -69,6 +69,39 @@ test "a handle that's off by 1e-15 of the length is a bend, at any scale" (seed:
   expect not is_straight(cubic(p[0], p[1], p[2], p[3]))
 }
 
+test "a handle is on the line within 1e-15 of the size, and off it beyond 1e-14" (seed: u16) {
+  // Every point is whole and under 2^53, and so is exact. The edge is short or long beside them.
+  var rng = random.new(seed)
+  scale = 1.0.ldexp(each(-1074, -50, 0, 900))
+  for _ in 0..20 {
+    (start, stride) = (whole_point(edit rng, 1 << 51), whole_point(edit rng, 1 << rng.below(49)))
+    if stride == point(0, 0) { continue }
+    (end, on_line) = (start + stride * 15.0, start + stride * F64(rng.below(16)))
+    size = max(start.max_abs_component(), end.max_abs_component())
+
+    // Made whole, `near` only gets shorter, and `along` has room to spare.
+    near = (point(1, 0).rotate(whole_point(edit rng, 99).normalize_or_zero()) * (1e-15 * size)).map(
+      F64.trunc
+    )
+    along = stride.normalize_or_zero() * (1e-14 * size + 1.5)
+    tries = [
+      (on_line + near, true),
+      (start + near, true),
+      (end + near, true),
+      (on_line + along.perpendicular().map(F64.round), false),
+      (on_line - along.perpendicular().map(F64.round), false),
+      (start - along.map(F64.round), false),
+      (end + along.map(F64.round), false),
+    ]
+
+    for (handle, expected) in tries {
+      p = [start, on_line, handle, end].map(at => at * scale)
+      curve = cubic(p[0], p[1], p[2], p[3])
+      expect is_straight(curve) == expected and is_straight(curve.reversed()) == expected
+    }
+  }
+}
+
 fn share_a_direction(a: Cubic, b: Cubic) -> Bool { directions(a).overlap(directions(b)).has_any() }
 fn share_a_spacing(a: Cubic, b: Cubic) -> Bool { spacings(a).overlap(spacings(b)).has_any() }
 
