@@ -1,6 +1,6 @@
 import ./helpers {
-  GridCubic, GridPoint, cubic, direction_error, distance, expect_directions_kept, sampled_error,
-  should_be_lines, suits_truetype,
+  GridCubic, GridPoint, cubic, direction_error, distance, distance_to_line, expect_directions_kept,
+  largest_coordinate, sampled_error, should_be_lines, suits_truetype,
 }
 
 // A quarter of a disk.
@@ -245,16 +245,14 @@ fn curve_handles(shape: Outline, tolerance: F64) -> Handles {
   :cubic(a, b, end) = shape.contours[0].segments[0] else panic("that isn't a cubic")
   alone = convert(shape, tolerance).contours[0].segments
   if alone != [:quadratic(handles, end)] {
-    expect alone == [:line(end)] and is_on_line(a, start, end) and is_on_line(b, start, end)
+    size = largest_coordinate(cubic(start, a, b, end))
+    expect alone == [:line(end)]
+    for at in [a, b] {
+      expect distance_to_line(at / size, start / size, end / size) <= 1e-14
+    }
   }
 
   handles
-}
-
-fn is_on_line(handle: Point, start: Point, end: Point) -> Bool {
-  unit = (end - start).max_abs_component()
-  (offset, chord) = ((handle - start) / unit, (end - start) / unit)
-  offset.cross(chord).abs() <= 1e-15 and 0.0 <= offset.dot(chord) <= chord.dot(chord)
 }
 
 test "any floats are refused or fitted" (points: [Point; 4], tolerance: F64) {
@@ -371,7 +369,7 @@ test "a curve that's only some floats wide keeps its directions, alone or beside
   wave = [point(0, 0), point(1, 1), point(2, -1), point(3, 0)]
   (p, q) = (wave.map(at => spot + at * spacing), wave.map(at => at * 1000.0))
   (speck, large) = (one_curve(p[0], p[1], p[2], p[3]), one_curve(q[0], q[1], q[2], q[3]))
-  handles = only_handles(convert_all([speck, each(large, speck)], 1.0)[0])
+  handles = only_handles(convert_all([speck, each(large, speck), dot()], 1.0)[0])
   expect direction_error(cubic(p[0], p[1], p[2], p[3]), handles) <= 0.04
 }
 

@@ -154,26 +154,24 @@ pub spec fn is_faithful(
   }
 }
 
-// The cubic has no bend or overshoot that the line between its ends would lose.
+// The cubic has no bend or overshoot that the line between its ends would lose. Its handles are
+// within 7e-15 of its size along each axis, and so within 1e-14 in all.
 pub spec fn stays_on_line(curve: Cubic) -> Bool {
   opaque
   curve.start != curve.end
-    and if fits_in_box(curve, 1e300) {
-      is_on_line(curve.first_handle, curve.start, curve.end)
-        and is_on_line(curve.second_handle, curve.start, curve.end)
+    and if fits_in_box(curve, 1e20) and size_of(curve) >= 1e-20 {
+      is_near_line(curve.first_handle, curve.start, curve.end, 7e-15 * size_of(curve))
+        and is_near_line(curve.second_handle, curve.start, curve.end, 7e-15 * size_of(curve))
     }
 }
 
-// The point is past neither end, and is within 1e-15 of the line's length from a point on it.
-pub spec fn is_on_line(at: Point, start: Point, end: Point) -> Bool {
-  min(start.x, end.x) <= at.x <= max(start.x, end.x)
-    and min(start.y, end.y) <= at.y <= max(start.y, end.y)
-    and if 1e-20 <= box_for(end - start) <= 1e20 { is_share_of(at - start, end - start) }
+// Along each axis, the point is within `reach` of one that's between the line's ends.
+pub spec fn is_near_line(at: Point, start: Point, end: Point, reach: F64) -> Bool {
+  any share: F64 { is_near_share(at - start, end - start, share, reach) }
 }
 
-pub spec fn is_share_of(offset: Point, chord: Point) -> Bool {
-  share = box_for(offset) / box_for(chord)
-  0.0 <= share <= 1.0 and is_in_box(offset - chord * share, 6e-16 * box_for(chord))
+pub spec fn is_near_share(offset: Point, chord: Point, share: F64, reach: F64) -> Bool {
+  0.0 <= share <= 1.0 and is_in_box(offset - chord * share, reach)
 }
 
 pub spec fn obeys_units(curve: Cubic, handles: Handles, tolerance: F64, units: Units) -> Bool {

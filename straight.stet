@@ -6,16 +6,25 @@ import ./outline { Point, point }
 part proofs/straight
 
 // How far rounding may seem to have moved a point along either axis, as a share of its cubic's
-// largest coordinate. What that hides in a blend has to stay well under the finest tolerance.
+// largest coordinate. This takes in a distance of 1e-15 and leaves out one of 1e-14, and what it
+// hides in a blend stays well under the finest tolerance.
 const allowance = 5e-15
 
 // The pairs of numbers from `low` to `high`, any of which a measurement could be but for rounding.
 pub data Range { low: Point, high: Point }
 
 pub fn is_straight(curve: Cubic) -> Bool {
+  // Dividing by the size comes first, so that nothing is lost to underflow in a tiny curve.
+  size = largest_coordinate(curve)
+  (start, end) = (curve.start / size, curve.end / size)
   curve.start != curve.end
-    and lies_between(curve.first_handle, curve.start, curve.end)
-    and lies_between(curve.second_handle, curve.start, curve.end)
+    and lies_between(curve.first_handle / size, start, end)
+    and lies_between(curve.second_handle / size, start, end)
+}
+
+fn lies_between(handle: Point, start: Point, end: Point) -> Bool {
+  (offset, chord) = (handle - start, end - start)
+  magnitude(offset - chord * share_along(offset, chord)) <= allowance
 }
 
 // Returns the directions in which a straight cubic could be said to run.
@@ -46,11 +55,9 @@ pub fn Range.overlap(self, other: Range) -> Range {
 
 pub fn Range.has_any(self) -> Bool { @low.x <= @high.x and @low.y <= @high.y }
 
-// Returns the share of a chord that's level with an offset, along the chord's longer axis. Beyond
-// either end, it's that end's.
+// Returns the share of a chord that reaches as far as an offset does, or 1 if none reaches farther.
 fn share_along(offset: Point, chord: Point) -> F64 {
-  share = if chord.x.abs() >= chord.y.abs() { offset.x / chord.x } else { offset.y / chord.y }
-  share.clamp(0.0, 1.0)
+  if magnitude(offset) < magnitude(chord) { magnitude(offset) / magnitude(chord) } else { 1.0 }
 }
 
 fn largest_coordinate(curve: Cubic) -> F64 {
@@ -58,14 +65,5 @@ fn largest_coordinate(curve: Cubic) -> F64 {
   max(ends, max(magnitude(curve.first_handle), magnitude(curve.second_handle)))
 }
 
-fn lies_between(handle: Point, start: Point, end: Point) -> Bool {
-  is_between(handle.x, start.x, end.x)
-    and is_between(handle.y, start.y, end.y)
-    and (handle == start or slope(handle - start) == slope(end - start))
-}
-
-fn is_between(value: F64, a: F64, b: F64) -> Bool { a <= value <= b or b <= value <= a }
-
-// Scales an offset so that its larger coordinate is 1 or -1. Equal ratios round alike at any scale,
-// whereas a cross product would overflow for a huge curve, and be 0 for a tiny one that bends.
+// Scales an offset so that its larger coordinate is 1 or -1, which keeps opposite directions apart.
 fn slope(offset: Point) -> Point { offset / magnitude(offset) }

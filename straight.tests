@@ -43,30 +43,20 @@ test "the judgment is the same at any scale" (grid: GridCubic) {
   expect is_straight(cubic(p[0], p[1], p[2], p[3])) == is_exactly_straight(curve)
 }
 
-test "along an axis, the least step off the line or past an end counts" {
+test "along an axis, the least step off the line or past an end is only rounding" {
   (start, end) = (point(0.1, 0.7), point(1e300, 0.7))
   (handle, expected) = each(
     (point(0.3, 0.7), true),
-    (point(9e299, 0.7.nextafter(1.0)), false),
-    (point(0.1.nextafter(0.0), 0.7), false),
+    (point(9e299, 0.7.nextafter(1.0)), true),
+    (point(0.1.nextafter(0.0), 0.7), true),
+    (point(9e299, 1.1e286), false),
+    (point(-1.1e286, 0.7), false),
   )
 
   is_vertical = each(false, true)
   p = [start, handle, end].map(at => if is_vertical { point(at.y, at.x) } else { at })
   curve = cubic(p[0], p[1], p[2], p[2])
   expect is_straight(each(curve, curve.reversed())) == expected
-}
-
-test "a handle that's off by 1e-15 of the length is a bend, at any scale" (seed: u16) {
-  // These points are on one line, until the handle moves across it by at least that much.
-  var rng = random.new(seed)
-  scale = 1.0.ldexp(each(-1074, -50, 0, 900))
-  stride = whole_point(edit rng, 1 << 46)
-  (start, on_line, end) = (stride * -7.0, stride * F64(rng.below(15) - 7), stride * 7.0)
-  away = (point(-stride.y, stride.x) * 14e-15).map(n => n.abs().ceil() * n.sign())
-  p = [start, on_line, on_line + away, end].map(at => at * scale)
-  expect is_straight(cubic(p[0], p[1], p[1], p[3]))
-  expect not is_straight(cubic(p[0], p[1], p[2], p[3]))
 }
 
 test "a handle is on the line within 1e-15 of the size, and off it beyond 1e-14" (seed: u16) {

@@ -1,51 +1,49 @@
-// Why a cubic that's judged straight has no bend to lose: each handle's offset from the start is a
-// share of the end's.
+// What it means that a cubic is judged straight: each handle's offset from the start is a share of
+// the end's, give or take rounding.
 part of straight
 
-import ../promises { is_on_line, is_share_of, stays_on_line }
-import ../textbook { box_for, fits_in_box, is_in_box }
+import ../promises { is_near_line, is_near_share, stays_on_line }
+import ../textbook { box_for, fits_in_box, is_in_box, size_of }
 
 pub proof fn straight_stays_on_line(curve: Cubic) {
   require is_straight(curve)
   claim stays_on_line(curve)
 
-  if fits_in_box(curve, 1e300) {
-    // The argument is the same for both handles.
-    between_is_on_line(curve.first_handle, curve.start, curve.end)
-    between_is_on_line(curve.second_handle, curve.start, curve.end)
+  if fits_in_box(curve, 1e20) and size_of(curve) >= 1e-20 {
+    size_bounds_points(curve)
+    between_is_near(curve.first_handle, curve.start, curve.end, size_of(curve))
+    between_is_near(curve.second_handle, curve.start, curve.end, size_of(curve))
   }
 }
 
-proof fn between_is_on_line(handle: Point, start: Point, end: Point) {
-  require is_in_box(start, 1e300), is_in_box(end, 1e300), lies_between(handle, start, end)
-  claim is_on_line(handle, start, end)
-
-  (offset, chord) = (handle - start, end - start)
-  between_is_nearer(handle.x, start.x, end.x)
-  between_is_nearer(handle.y, start.y, end.y)
-  if 1e-20 <= box_for(chord) <= 1e20 { same_slope_is_share(offset, chord) }
+proof fn size_bounds_points(curve: Cubic) {
+  require fits_in_box(curve, 1e20), size_of(curve) >= 1e-20
+  claim identical(largest_coordinate(curve), size_of(curve))
+  claim size_of(curve) <= 1e20 and fits_in_box(curve, size_of(curve))
 }
 
-proof fn between_is_nearer(value: F64, a: F64, b: F64) {
-  require a.abs() <= 1e300, b.abs() <= 1e300, is_between(value, a, b)
-  claim (value - a).abs() <= (b - a).abs()
-  claim if value == a { value - a == 0.0 }
+proof fn between_is_near(handle: Point, start: Point, end: Point, size: F64) {
+  require 1e-20 <= size <= 1e20
+  require is_in_box(handle, size), is_in_box(start, size), is_in_box(end, size)
+  require lies_between(handle / size, start / size, end / size)
+  claim is_near_line(handle, start, end, 7e-15 * size)
+
+  share = share_along(handle / size - start / size, end / size - start / size)
+  prove 0.0 <= share <= 1.0
+  scale_gap(handle.x, start.x, end.x, share, size)
+  scale_gap(handle.y, start.y, end.y, share, size)
+  prove is_near_share(handle - start, end - start, share, 7e-15 * size)
 }
 
-proof fn same_slope_is_share(offset: Point, chord: Point) {
-  require offset.x.abs() <= chord.x.abs(), offset.y.abs() <= chord.y.abs()
-  require 1e-20 <= box_for(chord) <= 1e20, offset == Point.zero() or slope(offset) == slope(chord)
-  claim is_share_of(offset, chord)
+// A gap along one axis is much the same whether or not the points are first divided by the size.
+proof fn scale_gap(at: F64, start: F64, end: F64, share: F64, size: F64) {
+  require 1e-20 <= size <= 1e20, 0.0 <= share <= 1.0
+  require at.abs() <= size, start.abs() <= size, end.abs() <= size
 
-  same_ratio_is_share(offset.x, box_for(offset), chord.x, box_for(chord))
-  same_ratio_is_share(offset.y, box_for(offset), chord.y, box_for(chord))
-}
-
-proof fn same_ratio_is_share(a: F64, a_size: F64, b: F64, b_size: F64) {
-  require a.abs() <= a_size <= b_size, b.abs() <= b_size, 1e-20 <= b_size <= 1e20
-  require a_size == 0.0 or a / a_size == b / b_size
-  claim 0.0 <= a_size / b_size <= 1.0
-  claim (a - b * (a_size / b_size)).abs() <= 6e-16 * b_size by { cases a_size < 1e-40 }
+  spec gap = ((at - start) - (end - start) * share).abs()
+  spec scaled_gap = ((at / size - start / size) - (end / size - start / size) * share).abs()
+  claim if scaled_gap <= allowance { gap <= 7e-15 * size }
+  claim if gap <= 1e-15 * size { scaled_gap <= 2e-15 }
 }
 
 // The commonest straight edges are always found: those with their handles on their ends, and those
@@ -56,8 +54,13 @@ pub proof fn plain_edges_are_straight(curve: Cubic) {
   require is_plainly_between(curve.second_handle, curve.start, curve.end)
   claim is_straight(curve)
 
-  plainly_lies_between(curve.first_handle, curve.start, curve.end)
-  plainly_lies_between(curve.second_handle, curve.start, curve.end)
+  size = largest_coordinate(curve)
+  (start, end) = (curve.start / size, curve.end / size)
+  prove 0.0 < size <= 1e50 and fits_in_box(curve, size)
+  scaling_keeps_between(curve.first_handle, curve.start, curve.end, size)
+  scaling_keeps_between(curve.second_handle, curve.start, curve.end, size)
+  plainly_lies_between(curve.first_handle / size, start, end)
+  plainly_lies_between(curve.second_handle / size, start, end)
 }
 
 spec fn is_plainly_between(at: Point, start: Point, end: Point) -> Bool {
@@ -67,40 +70,59 @@ spec fn is_plainly_between(at: Point, start: Point, end: Point) -> Bool {
     or (start.y == at.y == end.y and min(start.x, end.x) <= at.x <= max(start.x, end.x))
 }
 
+proof fn scaling_keeps_between(at: Point, start: Point, end: Point, size: F64) {
+  require 0.0 < size <= 1e50, is_in_box(at, size), is_in_box(start, size), is_in_box(end, size)
+  require is_plainly_between(at, start, end)
+  claim is_in_box(at / size, 1.0) and is_in_box(start / size, 1.0) and is_in_box(end / size, 1.0)
+  claim is_plainly_between(at / size, start / size, end / size)
+
+  scaling_keeps_order(at.x, start.x, size)
+  scaling_keeps_order(at.y, start.y, size)
+  scaling_keeps_order(at.x, end.x, size)
+  scaling_keeps_order(at.y, end.y, size)
+}
+
+proof fn scaling_keeps_order(a: F64, b: F64, size: F64) {
+  require 0.0 < size <= 1e50, a.abs() <= size, b.abs() <= size
+  claim (a / size).abs() <= 1.0 and (b / size).abs() <= 1.0
+  claim if a <= b { a / size <= b / size }
+  claim if a >= b { a / size >= b / size }
+}
+
 proof fn plainly_lies_between(handle: Point, start: Point, end: Point) {
-  require is_in_box(start, 1e50), is_in_box(end, 1e50), start != end
+  require is_in_box(handle, 1.0), is_in_box(start, 1.0), is_in_box(end, 1.0)
   require is_plainly_between(handle, start, end)
   claim lies_between(handle, start, end)
 
-  if handle != start {
-    difference_keeps_order(handle.x, start.x)
-    difference_keeps_order(handle.y, start.y)
-    difference_keeps_order(end.x, start.x)
-    difference_keeps_order(end.y, start.y)
-    if handle == end {
-      same_offset_has_same_slope(handle - start, end - start)
-    } else {
-      slope_along_axis(handle - start)
-      slope_along_axis(end - start)
-    }
+  (offset, chord) = (handle - start, end - start)
+  between_is_nearer(handle.x, start.x, end.x)
+  between_is_nearer(handle.y, start.y, end.y)
+  if offset == Point.zero() or offset == chord {
+    end_is_share(offset, chord)
+  } else if chord.y == 0.0 {
+    prove box_for(offset) == offset.x.abs() and box_for(chord) == chord.x.abs()
+    axis_is_share(offset.x, chord.x, share_along(offset, chord))
+  } else {
+    prove box_for(offset) == offset.y.abs() and box_for(chord) == chord.y.abs()
+    axis_is_share(offset.y, chord.y, share_along(offset, chord))
   }
 }
 
-proof fn difference_keeps_order(a: F64, b: F64) {
-  require a.abs() <= 1e50, b.abs() <= 1e50
-  claim (a - b).abs() <= 3e50 and (a - b > 0.0) == (a > b) and (a - b < 0.0) == (a < b)
+proof fn end_is_share(offset: Point, chord: Point) {
+  require is_in_box(chord, 2.0), offset == Point.zero() or offset == chord
+  claim magnitude(offset - chord * share_along(offset, chord)) <= allowance
 }
 
-proof fn same_offset_has_same_slope(a: Point, b: Point) {
-  require is_in_box(a, 3e50), a != Point.zero(), a == b
-  claim slope(a) == slope(b)
+proof fn between_is_nearer(value: F64, a: F64, b: F64) {
+  require a.abs() <= 1.0, b.abs() <= 1.0, min(a, b) <= value <= max(a, b)
+  claim 0.0 <= value - a <= b - a <= 2.0 or -2.0 <= b - a <= value - a <= 0.0
+  claim if value == a { value - a == 0.0 }
+  claim if value == b { value - a == b - a }
 }
 
-proof fn slope_along_axis(offset: Point) {
-  require is_in_box(offset, 3e50), (offset.x == 0.0) != (offset.y == 0.0)
-  claim slope(offset).x == sign_of(offset.x) and slope(offset).y == sign_of(offset.y)
-}
-
-spec fn sign_of(value: F64) -> F64 {
-  if value > 0.0 { 1.0 } else if value < 0.0 { -1.0 } else { 0.0 }
+proof fn axis_is_share(offset: F64, chord: F64, share: F64) {
+  require 0.0 <= offset <= chord <= 2.0 or -2.0 <= chord <= offset <= 0.0
+  require share == if offset.abs() < chord.abs() { offset.abs() / chord.abs() } else { 1.0 }
+  claim 0.0 <= share <= 1.0
+  claim (offset - chord * share).abs() <= allowance by { cases chord.abs() < 1e-20 }
 }
