@@ -128,7 +128,8 @@ test "a straight cubic stays a curve if any other variant isn't straight" {
   var variants = [stem(), stem(), stem()]
   variants[each(0..3)] = each(
     from_origin(point(100, 10), point(400, 10), point(500, 0)),
-    from_origin(point(0, 0), point(0, 0), point(0, 0)),
+    // It ends at its start, but isn't a point.
+    from_origin(point(10, 0), point(10, 0), point(0, 0)),
   )
 
   for one in convert_all(variants, 1.0) {
@@ -212,4 +213,20 @@ test "a level edge whose handles are off by rounding is a line" {
 test "a handle that's 1e-9 to the side, or past the end, keeps a curve" {
   (a, b) = each((point(100, 1e-9), point(200, 0)), (point(100, 0), point(300.000000001, 0)))
   expect not are_lines([from_origin(a, b, point(300, 0))], each(1.0, 100.0))
+}
+
+fn collapsed(spot: Point = point(0, 0)) -> Outline { shape(spot, [:cubic(spot, spot, spot)]) }
+
+test "an edge that collapses in one variant is a line in all" {
+  expect are_lines([stem(), collapsed()]) and are_lines([collapsed(), stem()])
+  expect convert_to_truetype([stem(), collapsed()], 1.0, false).map(one => one.contours[0])
+    == [[on(0, 0), on(500, 0)], [on(0, 0), on(0, 0)]]
+}
+
+test "a point doesn't make lines of variants that disagree, or that are all points" {
+  expect not are_lines([upright(), slanted(), collapsed()])
+  spots = [point(5, 5), point(7, 7)]
+  expect convert_all(spots.map(spot => collapsed(spot)), 1.0).map(one => one.contours[0].segments)
+    == [[:quadratic([spots[0]], spots[0])], [:quadratic([spots[1]], spots[1])]]
+  expect not are_lines(spots.map(spot => collapsed(spot)))
 }
