@@ -3,7 +3,8 @@ import random
 import ./matchingcurves { Contour, Outline, Point, convert_all, convert_to_truetype, point }
 import ./cubic as geometry { Cubic }
 import ./helpers {
-  cubic, cubic_at, distance_to_line, largest_coordinate, sampled_error, should_be_lines,
+  GridCubic, GridPoint, cubic, cubic_at, distance_to_line, largest_coordinate, sampled_error,
+  should_be_lines,
 }
 
 fn shape(curve: Cubic) -> Outline {
@@ -57,8 +58,9 @@ fn edge(start: Point, chord: Point, first: F64, second: F64) -> Cubic {
 }
 
 // There are few enough directions and spacings that variants often share one.
-data WholeEdge { way: Way, length: Quarters, first: Quarters, second: Quarters, start: [i8; 2] }
+data WholeEdge { way: Way, length: Length, first: Quarters, second: Quarters, start: [i8; 2] }
 type Way = up | down | slanted | across
+type Length = Int where 0 <= it <= 5
 type Quarters = Int where 0 <= it <= 4
 
 fn WholeEdge.cubic(self) -> Cubic {
@@ -69,8 +71,9 @@ fn WholeEdge.cubic(self) -> Cubic {
     :across => point(-12, 4)
   }
 
-  start = point(F64(@start[0]), F64(@start[1]))
-  edge(start, stride * F64(7 * @length + 1), F64(@first) / 4.0, F64(@second) / 4.0)
+  (start, steps) =
+    (point(F64(@start[0]), F64(@start[1])), [0.0, 1.0, 8.0, 15.0, 22.0, 29.0][@length])
+  edge(start, stride * steps, F64(@first) / 4.0, F64(@second) / 4.0)
 }
 
 test "whole edges become lines by the rule, and blend within the tolerance" (
@@ -141,4 +144,23 @@ test "edges that agree but for rounding are lines, at any size and position" (se
 
     expect fractional_handles(curves, scale).all(handles => handles.is_empty())
   }
+}
+
+test "a variant that's a point changes nothing for the others, and is split as they are" (
+  edges: [WholeEdge; 2],
+  bent: GridCubic,
+  at: GridPoint,
+) {
+  (spot, first) = (at.point(), edges[0].cubic())
+  others: List<Cubic> = each([first], [first, edges[1].cubic()], [first, bent.cramped()])
+  place = each(0..=others.size)
+  curves = others[..place] + [cubic(spot, spot, spot, spot)] + others[place..]
+
+  (without, beside) = each(
+    (fractional_handles(others, 1.0), fractional_handles(curves, 1.0)),
+    (whole_handles(others, 1.0), whole_handles(curves, 1.0)),
+  )
+
+  expect beside[..place] + beside[place + 1..] == without
+  expect beside[place] == List.filled(without[0].size, spot)
 }

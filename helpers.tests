@@ -84,9 +84,11 @@ pub fn is_exactly_straight(curve: Cubic) -> Bool {
 
 // Whether the variants of a cubic with whole coordinates should become lines, worked out in Ints.
 pub fn should_be_lines(curves: [Cubic]) -> Bool {
-  curves.all(is_exactly_straight)
-    and (curves.all(curve => whole_direction(curve) == whole_direction(curves[0]))
-      or curves.all(curve => whole_spacing(curve) == whole_spacing(curves[0])))
+  edges = curves.filter(curve => curve.points().any(at => at != curve.start))
+  first = edges.first() else return false
+  edges.all(is_exactly_straight)
+    and (edges.all(edge => whole_direction(edge) == whole_direction(first))
+      or edges.all(edge => whole_spacing(edge) == whole_spacing(first)))
 }
 
 fn whole_direction(curve: Cubic) -> (Int, Int) {

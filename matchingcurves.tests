@@ -111,7 +111,7 @@ fn straight_places(variants: [Outline], c: Size) -> List<Bool> {
       cubic(start, a, b, end)
     })
 
-    not curves.is_empty() and should_be_lines(curves)
+    should_be_lines(curves)
   })
 }
 
