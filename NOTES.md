@@ -24,6 +24,7 @@ None.
 - Refusals go by what's passed in. A line doesn't correspond to a curve, even a straight one, and a tolerance can be too fine for a straight cubic.
 - If a cubic's handle lies on its endpoint, the direction there is toward the next control point that doesn't. A new handle is never put on the endpoint that it's next to, unless the whole curve is one point. One that would fall very near is moved out along the tangent, by at most an eighth of the tolerance before any rounding to whole units. That counts toward the error, so it can cost a piece. The exception is a lone handle where two tangents cross, which has to stay there.
 - In all three conversions, a cubic that's straight in every variant becomes a line to the same end, if the variants all run in the same direction, or each handle is the same fraction of the way along in all of them. Opposite directions aren't the same. Otherwise it stays a curve in all, where a straight variant is fitted like any cubic, and can set the count. It's straight if its ends differ, and both handles lie on the line between them, ends included, in either order. The tolerance plays no part. All of this is exact for whole coordinates in TrueType's range, and README.md gives the allowances for rounding in others. A handle that's on the line to within that allowance is no bend, and sets no end direction for the line.
+- A cubic that's a single point agrees with any direction and any spacing, and becomes a line to that point when the other variants become lines. If it's a point in every variant, it keeps one handle. All four of its points have to be exactly the same, so any other cubic that ends at its start stays a curve, however small it is.
 - Neighboring lines aren't merged, and a quadratic is kept even if it's straight.
 - In `convert` and `convert_all`, a cubic whose tangents don't meet ahead of both ends, such as an S, takes at least two pieces at any tolerance, unless it's straight to within README.md's figure for one piece. A tangent that misses the other endpoint by under about 1e-14 of the curve's largest coordinate counts as meeting there, and not ahead of it.
 - Variants correspond only if the same contours are closed, and their quadratic segments have the same numbers of handles. A contour's points aren't rotated or reversed to find a match.

@@ -96,17 +96,21 @@ fn become_lines(variants: [Outline], contour: Size, segment: Size) -> Bool {
 
   // Comparing each variant with just the first wouldn't do, since a very short edge can agree with
   // two that don't agree together.
-  var directions = Range.everything(), spacings = Range.everything()
+  var directions = Range.everything(), spacings = Range.everything(), has_edge = false
   for variant in variants {
     curve = Cubic.of_segment(variant.contours[contour], segment) else return false
+
+    // An edge that has collapsed agrees with any direction and any spacing.
+    if curve.is_point() { continue }
 
     // A line can't be blended with a curve, so one variant that bends keeps them all curves.
     if not is_straight(curve) { return false }
     directions = directions.overlap(straight.directions(curve))
     spacings = spacings.overlap(straight.spacings(curve))
+    has_edge = true
   }
 
-  directions.has_any() or spacings.has_any()
+  has_edge and (directions.has_any() or spacings.has_any())
 }
 
 fn convert_outline(

@@ -23,6 +23,10 @@ pub fn Cubic.of_quadratic(start: Point, handle: Point, end: Point) -> Cubic {
 
 pub fn Cubic.points(self) -> [Point; 4] { [@start, @first_handle, @second_handle, @end] }
 
+pub fn Cubic.is_point(self) -> Bool {
+  @end == @start and @first_handle == @start and @second_handle == @start
+}
+
 pub fn Cubic.reversed(self) -> Cubic {
   Cubic { start: @end, first_handle: @second_handle, second_handle: @first_handle, end: @start }
 }

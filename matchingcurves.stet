@@ -41,9 +41,9 @@ pub fn point(x: F64, y: F64) -> Point { outline.point(x, y) }
 
 // Converts the variants of a shape together, and returns them in the same order. A cubic that's
 // straight in every variant becomes a line, if they share a direction or a spacing of their
-// handles. Any other becomes one quadratic segment, with the same number of handles in every
-// variant. Lines and quadratics are kept as they are. The tolerance is a distance, in the same
-// units as the points.
+// handles. It may have collapsed to a point in some of them. Any other becomes one quadratic
+// segment, with the same number of handles in every variant. Lines and quadratics are kept as they
+// are. The tolerance is a distance, in the same units as the points.
 pub fn convert_all(variants: [Outline], tolerance: F64) -> List<QuadraticOutline> fails Problem {
   claim succeeds
     == (is_usable(tolerance)

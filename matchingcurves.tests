@@ -231,16 +231,17 @@ fn only_handles(shape: QuadraticOutline) -> Handles {
   handles
 }
 
-// A cubic that's a single point isn't straight, and passes at any count. So as one more variant, it
-// keeps the others curves, and changes nothing else.
-fn dot() -> Outline {
-  one_curve(point(0, 0), point(0, 0), point(0, 0), point(0, 0))
+// This runs out and back, so it isn't straight, but it's so small that it passes at any count. As
+// one more variant, it keeps the others curves, and changes nothing else.
+fn spike() -> Outline {
+  tip = point(1.0.ldexp(-1070), 0)
+  one_curve(point(0, 0), tip, tip, point(0, 0))
 }
 
 // Returns the handles that a cubic gets when it has to stay a curve. By itself it has to get the
 // same ones, unless it's straight to within README.md's limit and becomes a line.
 fn curve_handles(shape: Outline, tolerance: F64) -> Handles {
-  handles = only_handles(convert_all([shape, dot()], tolerance)[0])
+  handles = only_handles(convert_all([shape, spike()], tolerance)[0])
   start = shape.contours[0].start
   :cubic(a, b, end) = shape.contours[0].segments[0] else panic("that isn't a cubic")
   alone = convert(shape, tolerance).contours[0].segments
@@ -369,7 +370,7 @@ test "a curve that's only some floats wide keeps its directions, alone or beside
   wave = [point(0, 0), point(1, 1), point(2, -1), point(3, 0)]
   (p, q) = (wave.map(at => spot + at * spacing), wave.map(at => at * 1000.0))
   (speck, large) = (one_curve(p[0], p[1], p[2], p[3]), one_curve(q[0], q[1], q[2], q[3]))
-  handles = only_handles(convert_all([speck, each(large, speck), dot()], 1.0)[0])
+  handles = only_handles(convert_all([speck, each(large, speck), spike()], 1.0)[0])
   expect direction_error(cubic(p[0], p[1], p[2], p[3]), handles) <= 0.04
 }
 
@@ -395,7 +396,7 @@ test "a blend of curves is close to the blend of originals" (
 ) {
   (p, q, share) = (one.cubic().points(), other.cubic().points(), F64(at) / 255.0)
   var variants = [p, q].map(four => one_curve(four[0], four[1], four[2], four[3]))
-  if should_be_lines([one.cubic(), other.cubic()]) { variants.push(dot()) }
+  if should_be_lines([one.cubic(), other.cubic()]) { variants.push(spike()) }
 
   results = convert_all(variants, 0.5)
   (from, to) = (only_handles(results[0]), only_handles(results[1]))

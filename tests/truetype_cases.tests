@@ -122,8 +122,8 @@ test "a short handle on a diagonal stays on it" {
 
   // This one is straight, so it's only a curve beside a variant that isn't.
   straight = shape(start, [:cubic(start, handle, point(300, 300))])
-  dot = shape(start, [:cubic(start, start, start)])
-  expect convert_to_truetype([straight, dot], 1.0, false)[0].contours
+  spike = shape(start, [:cubic(point(1, 0), point(1, 0), start)])
+  expect convert_to_truetype([straight, spike], 1.0, false)[0].contours
     == [[on(0, 0), off(1, 1), on(300, 300)]]
 }
 
