@@ -5,11 +5,13 @@ import ./fit { Fit, Units }
 import ./outline { Contour, Outline, QuadraticContour, QuadraticOutline, QuadraticSegment }
 import ./piece_count { smallest_count }
 import ./promises {
-  are_all_straight, can_blend, curve_at, curve_in, has_fewest_pieces, has_right_lines, is_enough,
-  is_fitted, is_judged_straight, is_too_few, keeps_contour, keeps_outline, keeps_segment,
-  passes_bound,
+  can_blend, curve_at, curve_in, has_fewest_pieces, has_right_lines, is_enough, is_fitted,
+  is_too_few, keeps_contour, keeps_outline, keeps_segment, may_be_line, passes_bound,
+  should_become_lines,
 }
 import ./straight { Range, is_straight }
+
+part proofs/agreement
 
 pub fn convert(variants: [Outline], tolerance: F64, units: Units) -> List<QuadraticOutline> {
   proved require all_correspond(variants)
@@ -30,7 +32,7 @@ pub fn convert(variants: [Outline], tolerance: F64, units: Units) -> List<Quadra
   })
 
   prove every c in 0..counts.size {
-    every s in 0..counts[c].size { (counts[c][s] == 0) == are_all_straight(variants, c, s) }
+    every s in 0..counts[c].size { (counts[c][s] == 0) == should_become_lines(variants, c, s) }
   }
 
   // Each curve's count is enough for every variant, and no smaller one is.
@@ -60,7 +62,11 @@ fn shared_count(
     contour < variant.contours.size and segment < variant.contours[contour].segments.size
   }
 
-  claim (result == 0) == are_all_straight(variants, contour, segment)
+  claim (result == 0) == should_become_lines(variants, contour, segment)
+  claim every variant in variants {
+    if result == 0 and curve_at(variant, contour, segment) is some(curve) { may_be_line(curve) }
+  }
+
   claim every variant in variants {
     if result > 0 and curve_at(variant, contour, segment) is some(curve) {
       is_enough(result, curve, tolerance, units)
@@ -94,10 +100,25 @@ fn become_lines(variants: [Outline], contour: Size, segment: Size) -> Bool {
     contour < variant.contours.size and segment < variant.contours[contour].segments.size
   }
 
+  claim result == should_become_lines(variants, contour, segment)
+  claim if result {
+    every variant in variants {
+      curve_at(variant, contour, segment) is some(curve) and may_be_line(curve)
+    }
+  }
+
   // Comparing each variant with just the first wouldn't do, since a very short edge can agree with
   // two that don't agree together.
   var directions = Range.everything(), spacings = Range.everything(), has_edge = false
-  for variant in variants {
+  for v, variant in variants {
+    invariant every done in variants[..v] {
+      curve_at(done, contour, segment) is some(curve) and may_be_line(curve)
+    }
+
+    invariant has_edge == any done in variants[..v] { edge_at(done, contour, segment) is not none }
+    invariant is_overlap_of(directions, variants[..v], contour, segment, :direction)
+    invariant is_overlap_of(spacings, variants[..v], contour, segment, :spacing)
+
     curve = Cubic.of_segment(variant.contours[contour], segment) else return false
 
     // An edge that has collapsed agrees with any direction and any spacing.
@@ -110,6 +131,8 @@ fn become_lines(variants: [Outline], contour: Size, segment: Size) -> Bool {
     has_edge = true
   }
 
+  proof overlap_is_agreement(directions, variants, contour, segment, :direction)
+  proof overlap_is_agreement(spacings, variants, contour, segment, :spacing)
   has_edge and (directions.has_any() or spacings.has_any())
 }
 

@@ -5,7 +5,7 @@ import ./outline {
   Contour, Handles, Outline, Point, QuadraticContour, QuadraticOutline, QuadraticSegment, Segment,
 }
 import ./piece_count { passes }
-import ./straight { is_straight }
+import ./straight { Range, is_straight }
 import ./textbook {
   box_for, extent_of, fits_in_box, heading_from, is_in_box, on_cubic, on_quadratic, size_of,
   squared_gap, unit_vector,
@@ -86,22 +86,64 @@ pub spec fn handle_count(segment: QuadraticSegment) -> Int {
   if segment is :quadratic(handles, _) { handles.size } else { 0 }
 }
 
-// A cubic has become a line exactly where it's straight in every variant.
+// A cubic has become a line exactly where all its variants should.
 pub spec fn has_right_lines(variants: [Outline], after: QuadraticOutline) -> Bool {
   every c in 0..after.contours.size {
     every s in 0..after.contours[c].segments.size {
       if variants.size > 0 and curve_at(variants[0], c, s) is not none {
-        (after.contours[c].segments[s] is :line(_)) == are_all_straight(variants, c, s)
+        (after.contours[c].segments[s] is :line(_)) == should_become_lines(variants, c, s)
       }
     }
   }
 }
 
-pub spec fn are_all_straight(variants: [Outline], c: Size, s: Size) -> Bool {
-  every variant in variants {
-    curve_at(variant, c, s) is some(curve) and is_judged_straight(curve)
+// Each variant is a point or is straight, they aren't all points, and the straight ones all agree
+// in direction or all agree in spacing.
+pub spec fn should_become_lines(variants: [Outline], c: Size, s: Size) -> Bool {
+  opaque
+  (every variant in variants {
+    curve_at(variant, c, s) is some(curve) and may_be_line(curve)
+  })
+    and (any variant in variants { edge_at(variant, c, s) is not none })
+    and (all_agree(variants, c, s, :direction) or all_agree(variants, c, s, :spacing))
+}
+
+pub spec fn may_be_line(curve: Cubic) -> Bool {
+  is_single_point(curve) or is_judged_straight(curve)
+}
+
+pub spec fn is_single_point(curve: Cubic) -> Bool {
+  curve.start == curve.first_handle == curve.second_handle == curve.end
+}
+
+// Returns the cubic at a position, unless it's a single point.
+pub spec fn edge_at(outline: Outline, c: Size, s: Size) -> Cubic? {
+  curve = try curve_at(outline, c, s)
+  if is_single_point(curve) { none } else { curve }
+}
+
+pub spec type Aspect = direction | spacing
+
+// No variant's range lies beyond another's.
+pub spec fn all_agree(variants: [Outline], c: Size, s: Size, aspect: Aspect) -> Bool {
+  every one in variants {
+    every other in variants {
+      if edge_at(one, c, s) is some(a) and edge_at(other, c, s) is some(b) {
+        not exceeds(range_of(a, aspect).low, range_of(b, aspect).high)
+      }
+    }
   }
 }
+
+pub spec fn range_of(curve: Cubic, aspect: Aspect) -> Range {
+  opaque
+  match aspect {
+    :direction => straight.directions(curve)
+    :spacing => straight.spacings(curve)
+  }
+}
+
+pub spec fn exceeds(a: Point, b: Point) -> Bool { a.x > b.x or a.y > b.y }
 
 // proofs/straight.stet shows what this judgment means.
 pub spec fn is_judged_straight(curve: Cubic) -> Bool {
@@ -110,7 +152,7 @@ pub spec fn is_judged_straight(curve: Cubic) -> Bool {
 }
 
 // Every cubic is replaced by the handles for a count that passes the error bound, unless it's
-// straight and has become a line.
+// straight or a single point, and has become a line.
 pub spec fn passes_bound(
   before: Outline,
   after: QuadraticOutline,
@@ -121,7 +163,7 @@ pub spec fn passes_bound(
     every s in 0..before.contours[c].segments.size {
       if curve_at(before, c, s) is some(curve) {
         segment_at(after, c, s) is some(segment) and match segment {
-          :line(_) => is_judged_straight(curve)
+          :line(_) => may_be_line(curve)
           :quadratic(handles, _) => {
             is_fitted(handles, curve, tolerance, units)
               and is_enough(handles.size, curve, tolerance, units)
@@ -144,7 +186,7 @@ pub spec fn is_faithful(
     every s in 0..before.contours[c].segments.size {
       if curve_at(before, c, s) is some(curve) {
         segment_at(after, c, s) is some(segment) and match segment {
-          :line(_) => stays_on_line(curve)
+          :line(_) => is_single_point(curve) or stays_on_line(curve)
           :quadratic(handles, _) => {
             stays_close(curve, handles, tolerance) and obeys_units(curve, handles, tolerance, units)
           }

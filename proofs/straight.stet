@@ -28,22 +28,25 @@ proof fn between_is_near(handle: Point, start: Point, end: Point, size: F64) {
   require lies_between(handle / size, start / size, end / size)
   claim is_near_line(handle, start, end, 7e-15 * size)
 
-  share = share_along(handle / size - start / size, end / size - start / size)
-  prove 0.0 <= share <= 1.0
+  (offset, chord) = (handle / size - start / size, end / size - start / size)
+  share = share_along(offset, chord)
+  prove is_in_box(offset, 2.1) and is_in_box(chord, 2.1)
+  share_is_in_range(offset, chord)
   scale_gap(handle.x, start.x, end.x, share, size)
   scale_gap(handle.y, start.y, end.y, share, size)
   prove is_near_share(handle - start, end - start, share, 7e-15 * size)
 }
 
-// A gap along one axis is much the same whether or not the points are first divided by the size.
+proof fn share_is_in_range(offset: Point, chord: Point) {
+  require is_in_box(offset, 1e30), is_in_box(chord, 1e30)
+  claim 0.0 <= share_along(offset, chord) <= 1.0
+}
+
 proof fn scale_gap(at: F64, start: F64, end: F64, share: F64, size: F64) {
   require 1e-20 <= size <= 1e20, 0.0 <= share <= 1.0
   require at.abs() <= size, start.abs() <= size, end.abs() <= size
-
-  spec gap = ((at - start) - (end - start) * share).abs()
-  spec scaled_gap = ((at / size - start / size) - (end / size - start / size) * share).abs()
-  claim if scaled_gap <= allowance { gap <= 7e-15 * size }
-  claim if gap <= 1e-15 * size { scaled_gap <= 2e-15 }
+  require ((at / size - start / size) - (end / size - start / size) * share).abs() <= allowance
+  claim ((at - start) - (end - start) * share).abs() <= 7e-15 * size
 }
 
 // The commonest straight edges are always found: those with their handles on their ends, and those
@@ -87,6 +90,14 @@ proof fn scaling_keeps_order(a: F64, b: F64, size: F64) {
   claim (a / size).abs() <= 1.0 and (b / size).abs() <= 1.0
   claim if a <= b { a / size <= b / size }
   claim if a >= b { a / size >= b / size }
+
+  if a <= b { quotients_rise(a, b, size) }
+  if b <= a { quotients_rise(b, a, size) }
+}
+
+proof fn quotients_rise(a: F64, b: F64, size: F64) {
+  require 0.0 < size <= 1e50, a.abs() <= size, b.abs() <= size, a <= b
+  claim a / size <= b / size
 }
 
 proof fn plainly_lies_between(handle: Point, start: Point, end: Point) {
@@ -97,6 +108,7 @@ proof fn plainly_lies_between(handle: Point, start: Point, end: Point) {
   (offset, chord) = (handle - start, end - start)
   between_is_nearer(handle.x, start.x, end.x)
   between_is_nearer(handle.y, start.y, end.y)
+  share_is_in_range(offset, chord)
   if offset == Point.zero() or offset == chord {
     end_is_share(offset, chord)
   } else if chord.y == 0.0 {
@@ -122,7 +134,7 @@ proof fn between_is_nearer(value: F64, a: F64, b: F64) {
 
 proof fn axis_is_share(offset: F64, chord: F64, share: F64) {
   require 0.0 <= offset <= chord <= 2.0 or -2.0 <= chord <= offset <= 0.0
+  require 0.0 <= share <= 1.0
   require share == if offset.abs() < chord.abs() { offset.abs() / chord.abs() } else { 1.0 }
-  claim 0.0 <= share <= 1.0
   claim (offset - chord * share).abs() <= allowance by { cases chord.abs() < 1e-20 }
 }
