@@ -3,7 +3,7 @@
 import ./cubic { Cubic }
 import ./outline { Point, point }
 
-part proofs/straight
+part proofs/alike, proofs/straight
 
 // How far rounding may seem to have moved a point along either axis, as a share of its cubic's
 // largest coordinate. This takes in a distance of 1e-15 and leaves out one of 1e-14, and what it
