@@ -131,6 +131,7 @@ fn become_lines(variants: [Outline], contour: Size, segment: Size) -> Bool {
     has_edge = true
   }
 
+  // In each respect, something is left of the ranges exactly if every two of them overlap.
   proof overlap_is_agreement(directions, variants, contour, segment, :direction)
   proof overlap_is_agreement(spacings, variants, contour, segment, :spacing)
   has_edge and (directions.has_any() or spacings.has_any())

@@ -19,14 +19,4 @@ spec fn is_overlap_of(range: Range, variants: [Outline], c: Size, s: Size, aspec
 proof fn overlap_is_agreement(range: Range, variants: [Outline], c: Size, s: Size, aspect: Aspect) {
   require is_overlap_of(range, variants, c, s, aspect)
   claim range.has_any() == all_agree(variants, c, s, aspect)
-
-  prove range.has_any() == not exceeds(range.low, range.high)
-  prove every variant in variants {
-    if edge_at(variant, c, s) is some(a) {
-      exceeds(range_of(a, aspect).low, range.high) == any other in variants {
-        edge_at(other, c, s) is some(b)
-          and exceeds(range_of(a, aspect).low, range_of(b, aspect).high)
-      }
-    }
-  }
 }

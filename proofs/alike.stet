@@ -166,9 +166,7 @@ proof fn same_slope_is_multiple(p: F64, p_length: F64, q: F64, q_length: F64, si
 proof fn ratio_is_near(portion: F64, whole: F64) {
   require 0.0 <= portion <= whole, 0.0 < whole <= 1e21
   claim 0.0 <= portion / whole <= 1.0
-  claim (portion - whole * (portion / whole)).abs() <= 4e-16 * whole + 1e-39 by {
-    cases whole < 1e-40
-  }
+  claim (portion - whole * (portion / whole)).abs() <= 4e-16 * whole + 1e-39
 }
 
 // If any share of the chord is near a point, the one that's measured is at most about twice as far.
@@ -184,8 +182,6 @@ proof fn measured_share_is_near(at: Point, start: Point, end: Point, own_size: F
   claim is_in_box(offset, 2.01 * size)
   claim is_near_share(offset, chord, share_along(offset, chord), 1.9e-14 * size)
 
-  difference_is_bounded(at.x, start.x, size)
-  difference_is_bounded(at.y, start.y, size)
   prove 7e-15 * own_size <= 7e-15 * size
   prove every share: F64 {
     if is_near_share(offset, chord, share, 7e-15 * size) {

@@ -11,6 +11,8 @@ pub proof fn straight_stays_on_line(curve: Cubic) {
 
   if fits_in_box(curve, 1e20) and size_of(curve) >= 1e-20 {
     size_bounds_points(curve)
+
+    // The argument is the same for both handles.
     between_is_near(curve.first_handle, curve.start, curve.end, size_of(curve))
     between_is_near(curve.second_handle, curve.start, curve.end, size_of(curve))
   }
@@ -59,9 +61,10 @@ pub proof fn plain_edges_are_straight(curve: Cubic) {
 
   size = largest_coordinate(curve)
   (start, end) = (curve.start / size, curve.end / size)
-  prove 0.0 < size <= 1e50 and fits_in_box(curve, size)
   scaling_keeps_between(curve.first_handle, curve.start, curve.end, size)
   scaling_keeps_between(curve.second_handle, curve.start, curve.end, size)
+
+  // Again, the argument is the same for both handles.
   plainly_lies_between(curve.first_handle / size, start, end)
   plainly_lies_between(curve.second_handle / size, start, end)
 }
@@ -112,10 +115,9 @@ proof fn plainly_lies_between(handle: Point, start: Point, end: Point) {
   if offset == Point.zero() or offset == chord {
     end_is_share(offset, chord)
   } else if chord.y == 0.0 {
-    prove box_for(offset) == offset.x.abs() and box_for(chord) == chord.x.abs()
     axis_is_share(offset.x, chord.x, share_along(offset, chord))
   } else {
-    prove box_for(offset) == offset.y.abs() and box_for(chord) == chord.y.abs()
+    // What's left is a vertical edge.
     axis_is_share(offset.y, chord.y, share_along(offset, chord))
   }
 }
@@ -136,5 +138,5 @@ proof fn axis_is_share(offset: F64, chord: F64, share: F64) {
   require 0.0 <= offset <= chord <= 2.0 or -2.0 <= chord <= offset <= 0.0
   require 0.0 <= share <= 1.0
   require share == if offset.abs() < chord.abs() { offset.abs() / chord.abs() } else { 1.0 }
-  claim (offset - chord * share).abs() <= allowance by { cases chord.abs() < 1e-20 }
+  claim (offset - chord * share).abs() <= allowance
 }
