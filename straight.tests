@@ -106,3 +106,12 @@ test "the least difference in direction or spacing that TrueType's grid can hold
   up = cubic(corner, corner, point(-16384, 16381), point(-16384, 16382))
   expect not share_a_spacing(across, up) and not should_be_lines([across, up])
 }
+
+test "two variants agree if they differ by no more than their blurs together" {
+  // The blurs are 5e-15 and 5e-12, since the second edge is a thousandth as long as it's far out.
+  (gap, expected) = each((4.8e-12, true), (5.2e-12, false))
+  long = cubic(point(0, 0), point(0, 0), point(500, 0), point(1000, 0))
+  (start, end) = (point(999, 0), point(1000, 0))
+  expect share_a_direction(long, cubic(start, start, start, point(1000, gap))) == expected
+  expect share_a_spacing(long, cubic(start, start, point(999.5 + gap, 0), end)) == expected
+}

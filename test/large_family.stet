@@ -1,6 +1,7 @@
 // Converts a family the size of a large font, and a few curves at nearly the finest tolerance. Then
-// it makes TrueType points of such a family, and of many variants that span the whole grid.
-// Last, it converts a large family of straight cubics in both ways.
+// it makes TrueType points of such a family, and of many variants that span the whole grid, with
+// and without handles on their starts. Last, it converts a large family of straight cubics in both
+// ways.
 import matchingcurves { Contour, Outline, Point, QuadraticOutline, Segment, point }
 import random
 
@@ -19,6 +20,19 @@ fn scribble(contour_count: Size, curves_each: Size, scatter: fn() -> Point) -> O
   })
 
   Outline { contours }
+}
+
+// These need the most pieces in whole units, as each first handle has to step off its start.
+fn without_first_handles(take shape: Outline) -> Outline {
+  for edit contour in shape.contours {
+    var start = contour.start
+    for edit segment in contour.segments {
+      if segment is :cubic(_, second, end) { segment = :cubic(start, second, end) }
+      start = segment.end()
+    }
+  }
+
+  shape
 }
 
 fn handle_counts(shape: QuadraticOutline) -> List<Int> {
@@ -83,5 +97,11 @@ fn main() {
   convert_and_report(List.filled_by(4, _ => scribble(1, 10, () => anywhere(edit rng))), 1e-10)
   list_and_report(List.filled_by(4, _ => scribble(10_000, 10, () => on_whole_units(edit rng))))
   list_and_report(List.filled_by(500, _ => scribble(10, 10, () => across_the_grid(edit rng))))
+  list_and_report(
+    List.filled_by(
+      500,
+      _ => without_first_handles(scribble(1, 10, () => across_the_grid(edit rng))),
+    )
+  )
   straighten_and_report(List.filled_by(4, _ => polygons(10_000, 10, edit rng)))
 }

@@ -135,6 +135,11 @@ test "a handle steps off its endpoint along a diagonal or an axis, whichever is 
     == [point(1, 0), point(38, 15), point(113, 57), point(225, 136)]
 }
 
+test "a short handle that rounding leaves off its endpoint can still turn an end by 45 degrees" {
+  expect handles_for(point(100, 100), point(99, 101), point(0, 200), point(-200, 300))[0]
+    == point(100, 101)
+}
+
 test "an error of exactly the tolerance costs a piece, as the check allows for rounding" {
   (start, a, b, end) = (point(0, 0), point(17, 20), point(31, 20), point(48, 0))
   expect handles_for(start, a, b, end, 1.0 + 1e-9) == [point(24, 28)]
