@@ -1,7 +1,8 @@
 # Notes
 
 ## Open questions about the spec
-None.
+- **Should a handle that plain rounding leaves one unit from its endpoint go to the best neighbor too?** (100, 100), (99, 101), (0, 200), (-200, 300) leaves along a diagonal, but its first handle rounds from (99.5, 100.5) to (100, 101), which is a corner of 45 degrees. It doesn't land on its endpoint, and the ticket keeps all other handles as they were, so it stays.
+- **Is there a limit to the pieces that diagonal steps may cost?** At a tolerance of 1, such a step can fail when the next handle rounds outward too, and every variant has to pass at one count. Random curves with half their handles short took 9% more pieces with two variants, and 80% more with 30. With 500 variants that span the grid, they took about 900 each, where steps along an axis took 40. The ticket allows a cost, so none is refused or moved.
 
 ## Rules that must always hold
 1. My variants can still be blended: they come back with the same kinds of segments in the same order, and with the same number of handles in each. As TrueType points, they have the same number in each contour, on and off the curve in the same order.
