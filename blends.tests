@@ -2,10 +2,8 @@
 import random
 import ./matchingcurves { Contour, Outline, Point, convert_all, convert_to_truetype, point }
 import ./cubic as geometry { Cubic }
-import ./helpers {
-  GridCubic, GridPoint, cubic, cubic_at, distance_to_line, largest_coordinate, sampled_error,
-  should_be_lines,
-}
+import ./helpers { GridCubic, GridPoint, cubic }
+import ./model { cubic_at, distance_to_line, largest_coordinate, sampled_error, should_be_lines }
 
 fn shape(curve: Cubic) -> Outline {
   Cubic { start, first_handle, second_handle, end } = curve

@@ -1,4 +1,5 @@
-import ./helpers { GridCubic, GridPoint, cubic, cubic_at, distance, quadratic_at }
+import ./helpers { GridCubic, GridPoint, cubic }
+import ./model { cubic_at, distance, quadratic_at }
 import ./outline { point }
 
 fn fraction(n: u8) -> F64 { F64(n) / 255.0 }

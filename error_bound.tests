@@ -1,4 +1,5 @@
-import ./helpers { GridCubic, cubic, cubic_at, distance }
+import ./helpers { GridCubic, cubic }
+import ./model { cubic_at, distance }
 import ./outline { point }
 
 const origin = point(0, 0)

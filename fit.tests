@@ -1,7 +1,5 @@
-import ./helpers {
-  GridCubic, GridPoint, cubic, direction_error, distance, peak_error, sampled_error, tangents_meet,
-  turn,
-}
+import ./helpers { GridCubic, GridPoint, cubic }
+import ./model { direction_error, distance, peak_error, sampled_error, tangents_meet, turn }
 import ./outline { point }
 
 type FewPieces = Int where 1 <= it <= 12

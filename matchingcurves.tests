@@ -1,6 +1,7 @@
-import ./helpers {
-  GridCubic, GridPoint, cubic, direction_error, distance, distance_to_line, expect_directions_kept,
-  largest_coordinate, sampled_error, should_be_lines, suits_truetype,
+import ./helpers { GridCubic, GridPoint, cubic }
+import ./model {
+  direction_error, distance, distance_to_line, expect_directions_kept, largest_coordinate,
+  sampled_error, should_be_lines, suits_truetype,
 }
 
 // A quarter of a disk.

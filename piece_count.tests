@@ -1,9 +1,8 @@
+import random
 import ./cubic as geometry { Cubic }
 import ./fit { finest_tolerance }
-import ./helpers {
-  GridCubic, cubic, direction_error, peak_error, sampled_error, suits_truetype, tangents_meet,
-}
-import random
+import ./helpers { GridCubic, cubic }
+import ./model { direction_error, peak_error, sampled_error, suits_truetype, tangents_meet }
 import ./outline { Point, point }
 
 fn count_for(curves: [Cubic], tolerance: F64) -> Count {

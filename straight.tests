@@ -1,5 +1,6 @@
 import random
-import ./helpers { GridCubic, cubic, is_exactly_straight, should_be_lines }
+import ./helpers { GridCubic, cubic }
+import ./model { is_exactly_straight, should_be_lines }
 import ./outline { point }
 
 test "every cubic on a small grid is judged exactly" {

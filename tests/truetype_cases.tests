@@ -1,8 +1,9 @@
-// The ticket's cases, through the public call.
+// TrueType points, through the public call.
 import matchingcurves {
   Contour, Outline, Place, Point, Segment, TrueTypePoint, convert_to_truetype, point,
 }
-import ../helpers { cubic, peak_error }
+import ../helpers { cubic }
+import ../model { peak_error }
 
 fn on(x: Int, y: Int) -> TrueTypePoint { TrueTypePoint { x, y, is_on_curve: true } }
 fn off(x: Int, y: Int) -> TrueTypePoint { TrueTypePoint { x, y, is_on_curve: false } }
