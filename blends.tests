@@ -2,7 +2,7 @@
 import random
 import ./matchingcurves { Contour, Outline, Point, convert_all, convert_to_truetype, point }
 import ./cubic as geometry { Cubic }
-import ./helpers { GridCubic, GridPoint, cubic }
+import ./helpers { GridCubic, GridPoint, cubic, cubic_of }
 import ./model { cubic_at, distance_to_line, largest_coordinate, sampled_error, should_be_lines }
 
 fn shape(curve: Cubic) -> Outline {
@@ -39,10 +39,11 @@ fn expect_close_blends(curves: [Cubic], handles: [List<Point>], tolerance: F64) 
 
   for weights in pairs + [List.filled(n, 1.0)] {
     p = List.filled_by(4, i => blend(curves.map(curve => curve.points()[i]), weights))
-    original = cubic(p[0], p[1], p[2], p[3])
+    original = cubic_of(p)
     if handles[0].is_empty() {
       for step in 0..=16 {
-        expect distance_to_line(cubic_at(original, F64(step) / 16.0), p[0], p[3]) <= tolerance
+        expect distance_to_line(cubic_at(original, F64(step) / 16.0), original.start, original.end)
+          <= tolerance
       }
     } else {
       blended = List.filled_by(handles[0].size, i => blend(handles.map(one => one[i]), weights))

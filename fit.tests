@@ -1,4 +1,4 @@
-import ./helpers { GridCubic, GridPoint, cubic }
+import ./helpers { GridCubic, GridPoint, cubic, cubic_of, mapped }
 import ./model { direction_error, distance, peak_error, sampled_error, tangents_meet, turn }
 import ./outline { point }
 
@@ -138,8 +138,7 @@ test "rounding never takes a passing count beyond the tolerance" (grid: GridCubi
   // Floats are 1/4096 apart out here. Moving the handles back is exact, so their error can be
   // measured near the origin, where the test's own rounding is far smaller.
   shift = point(1.5e12, -1.3e12)
-  p = grid.cubic().points().map(corner => corner + shift)
-  (far, count) = (cubic(p[0], p[1], p[2], p[3]), each(2, 3, 7))
+  (far, count) = (mapped(grid.cubic(), corner => corner + shift), each(2, 3, 7))
 
   // This finds the tightest tolerance at which the count passes.
   var low = finest_tolerance(far), high = 1e4
@@ -176,7 +175,7 @@ test "a whole handle that has to move turns its end as little as it can" (grid: 
     (at + shift).map(n => n.clamp(-16384.0, 16383.0))
   })
 
-  (curve, count) = (cubic(p[0], p[1], p[2], p[3]), each(2, 3, 9))
+  (curve, count) = (cubic_of(p), each(2, 3, 9))
   if curve.start_direction() is none { return }  // A point has no direction to keep.
   for (facing, index) in [(curve, 0), (curve.reversed(), count - 1)] {
     handle = Fit(facing, tolerance, :whole).handles(count)[index]

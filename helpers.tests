@@ -1,6 +1,7 @@
 // Builds the inputs that the tests share. model.tests judges the results.
 import ./cubic { Cubic }
-import ./outline { Point, point }
+import ./outline { Contour, Outline, Point, Segment, point }
+import ./problems { Place }
 
 // Generated points lie on a grid, where they often coincide or line up.
 pub data GridPoint { x: i8, y: i8 }
@@ -12,10 +13,41 @@ pub fn GridCubic.cubic(self) -> Cubic { cubic(@a.point(), @b.point(), @c.point()
 
 // Moves the curve onto a grid of 4 by 4, where most curves have a special case of some kind.
 pub fn GridCubic.cramped(self) -> Cubic {
-  p = [@a, @b, @c, @d].map(at => point(F64(Int(at.x).floor_mod(4)), F64(Int(at.y).floor_mod(4))))
-  cubic(p[0] * 40.0, p[1] * 40.0, p[2] * 40.0, p[3] * 40.0)
+  mapped(@cubic(), at => at.map(n => n.floor_mod(4.0)) * 40.0)
 }
 
 pub fn cubic(start: Point, first_handle: Point, second_handle: Point, end: Point) -> Cubic {
   Cubic { start, first_handle, second_handle, end }
+}
+
+pub fn cubic_of(points: [Point]) -> Cubic {
+  [start, first_handle, second_handle, end] = points else panic("a cubic has four points")
+  cubic(start, first_handle, second_handle, end)
+}
+
+// Returns the cubic that has each of a curve's points moved by a function.
+pub fn mapped(curve: Cubic, move: fn(Point) -> Point) -> Cubic {
+  cubic_of(curve.points().map(move))
+}
+
+const dot = point(1, 1)
+
+// Returns two variants, in which the second has points of our choosing at some of eight positions:
+// a start, and then the points of a line, of a quadratic with two handles and of a cubic.
+pub fn with_points(chosen: [(Int, Point)]) -> List<Outline> {
+  var changed = List.filled(8, dot)
+  for (position, at) in chosen { changed[position] = at }
+  [List.filled(8, dot), changed].map(p => {
+    segments: List<Segment> = [
+      :line(p[1]),
+      :quadratic([p[2], p[3]], p[4]),
+      :cubic(p[5], p[6], p[7]),
+    ]
+    Outline { contours: [Contour { start: dot, segments: [] }, Contour { start: p[0], segments }] }
+  })
+}
+
+// Returns the place of one of the positions in `with_points`.
+pub fn place_for(position: Int) -> Place {
+  Place { variant: 1, contour: 1, segment: [0, 0, 1, 1, 1, 2, 2, 2][position] }
 }

@@ -1,7 +1,7 @@
 import random
 import ./cubic as geometry { Cubic }
 import ./fit { finest_tolerance }
-import ./helpers { GridCubic, cubic }
+import ./helpers { GridCubic, cubic, cubic_of, mapped }
 import ./model { direction_error, peak_error, sampled_error, suits_truetype, tangents_meet }
 import ./outline { Point, point }
 
@@ -60,8 +60,7 @@ test "the wildest curves are fitted at their finest tolerance, at any scale" {
 
 test "a speck that's lost in rounding never raises another variant's count" (grid: GridCubic) {
   (spot, size) = (point(1e12, -7e11), each(1e-6, 1e-4))  // Floats are about 1e-4 apart there.
-  p = grid.cubic().points().map(corner => spot + corner * size)
-  speck = cubic(p[0], p[1], p[2], p[3])
+  speck = mapped(grid.cubic(), corner => spot + corner * size)
   (large, tolerance) = (quarter_circle(1e5), finest_tolerance(speck))
   expect count_for([speck, large], tolerance) == count_for([large], tolerance)
 }
@@ -80,8 +79,8 @@ fn checked_whole_count(curves: [Cubic], tolerance: F64) -> Count {
 
 // Scales a curve, and rounds its endpoints but not its handles.
 fn resized(curve: Cubic, scale: F64) -> Cubic {
-  p = curve.points().map(corner => corner * scale)
-  cubic(p[0].map(F64.round), p[1], p[2], p[3].map(F64.round))
+  scaled = mapped(curve, corner => corner * scale)
+  Cubic { ..scaled, start: scaled.start.map(F64.round), end: scaled.end.map(F64.round) }
 }
 
 test "in whole units, no smaller count would do" (family: [GridCubic; 2], size: u8) {
@@ -126,8 +125,7 @@ test "huge curves along the grid's edges are fitted inside it, many at a time" (
   set_time_limit(120s)
   var rng = random.new(seed)
   curves = List.filled_by(8, _ => {
-    p = List.filled_by(4, _ => near_an_edge(edit rng))
-    resized(cubic(p[0], p[1], p[2], p[3]), 1.0)
+    resized(cubic_of(List.filled_by(4, _ => near_an_edge(edit rng))), 1.0)
   })
 
   expect checked_whole_count(curves, each(1.0, 50.0, F64.max_value())) < 400

@@ -1,19 +1,5 @@
+import ./helpers { place_for, with_points }
 import ./outline { point }
-
-const dot = point(1, 1)
-
-// Returns two variants, in which the second has a point of our choosing at one of eight positions.
-fn with_point(position: Int, chosen: Point) -> List<Outline> {
-  [dot, chosen].map(odd => {
-    p = List.filled_by(8, i => if i == position { odd } else { dot })
-    segments: List<Segment> = [
-      :line(p[1]),
-      :quadratic([p[2], p[3]], p[4]),
-      :cubic(p[5], p[6], p[7]),
-    ]
-    Outline { contours: [Contour { start: dot, segments: [] }, Contour { start: p[0], segments }] }
-  })
-}
 
 test "a tolerance has to be a finite number above 0" {
   tolerance = each(0.0, -0.0, -1.0, F64.nan(), F64.infinity())
@@ -23,17 +9,16 @@ test "a tolerance has to be a finite number above 0" {
 test "a coordinate that's out of range is named, wherever it is" {
   position = each(0..8)
   bad = each(F64.nan(), F64.infinity(), -F64.infinity(), 1.1e300, -1.1e300)
-  place = Place { variant: 1, contour: 1, segment: [0, 0, 1, 1, 1, 2, 2, 2][position] }
-  variants = with_point(position, each(point(bad, 0), point(0, bad)))
-  expect first_problem(variants, 1.0) == :bad_coordinate(place)
+  variants = with_points([(position, each(point(bad, 0), point(0, bad)))])
+  expect first_problem(variants, 1.0) == :bad_coordinate(place_for(position))
 }
 
 test "the largest coordinates are accepted" {
-  expect first_problem(with_point(each(0..8), point(1e300, -1e300)), 1e290) is none
+  expect first_problem(with_points([(each(0..8), point(1e300, -1e300))]), 1e290) is none
 }
 
 test "a tolerance that's lost in a curve's rounding is refused, with one that will do" {
-  variants = with_point(each(4..8), point(0, 1024))
+  variants = with_points([(each(4..8), point(0, 1024))])
   finest = 1.0.ldexp(-34)
   place = Place { variant: 1, contour: 1, segment: 2 }
   expect first_problem(variants, finest * 0.99) == :tolerance_too_fine(place, finest)
@@ -41,16 +26,17 @@ test "a tolerance that's lost in a curve's rounding is refused, with one that wi
 }
 
 test "lines and quadratics don't limit the tolerance, since they're kept as they are" {
-  expect first_problem(with_point(each(0..4), point(1e300, 0)), 1e-9) is none
+  expect first_problem(with_points([(each(0..4), point(1e300, 0))]), 1e-9) is none
 }
 
 test "of several problems, a bad tolerance comes first, and then a mismatch" {
-  variants = with_point(1, point(F64.nan(), 0)) + [Outline { contours: [] }]
+  variants = with_points([(1, point(F64.nan(), 0))]) + [Outline { contours: [] }]
   expect first_problem(variants, -2.0) == :bad_tolerance(-2.0)
   expect first_problem(variants, 1e-30) is some(:mismatch(_))
 }
 
 test "of several places, the first is named, by variant, then contour, and then segment" {
+  dot = point(1, 1)
   (good, lost) = (Segment.line(dot), Segment.line(point(F64.nan(), 0)))
   curved = Segment.cubic(dot, dot, dot)
   shapes = [

@@ -1,5 +1,5 @@
 import random
-import ./helpers { GridCubic, cubic }
+import ./helpers { GridCubic, cubic, mapped }
 import ./model { is_exactly_straight, should_be_lines }
 import ./outline { point }
 
@@ -40,8 +40,7 @@ test "the slightest bend that TrueType's grid can hold isn't straight" {
 test "the judgment is the same at any scale" (grid: GridCubic) {
   curve = each(grid.cubic(), grid.cramped())
   scale = 1.0.ldexp(each(-1074, -600, -3, 600, 989))
-  p = curve.points().map(corner => corner * scale)
-  expect is_straight(cubic(p[0], p[1], p[2], p[3])) == is_exactly_straight(curve)
+  expect is_straight(mapped(curve, corner => corner * scale)) == is_exactly_straight(curve)
 }
 
 test "along an axis, the least step off the line or past an end is only rounding" {
@@ -55,8 +54,8 @@ test "along an axis, the least step off the line or past an end is only rounding
   )
 
   is_vertical = each(false, true)
-  p = [start, handle, end].map(at => if is_vertical { point(at.y, at.x) } else { at })
-  curve = cubic(p[0], p[1], p[2], p[2])
+  level = cubic(start, handle, end, end)
+  curve = if is_vertical { mapped(level, at => point(at.y, at.x)) } else { level }
   expect is_straight(each(curve, curve.reversed())) == expected
 }
 
@@ -86,8 +85,7 @@ test "a handle is on the line within 1e-15 of the size, and off it beyond 1e-14"
     ]
 
     for (handle, expected) in tries {
-      p = [start, on_line, handle, end].map(at => at * scale)
-      curve = cubic(p[0], p[1], p[2], p[3])
+      curve = mapped(cubic(start, on_line, handle, end), at => at * scale)
       expect is_straight(curve) == expected and is_straight(curve.reversed()) == expected
     }
   }

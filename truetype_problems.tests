@@ -1,24 +1,5 @@
-import ./outline { Point, point }
-
-const dot = point(1, 1)
-
-// Returns two variants, in which the second has points of our choosing at some of eight positions.
-fn with_points(chosen: [(Int, Point)]) -> List<Outline> {
-  var changed = List.filled(8, dot)
-  for (position, at) in chosen { changed[position] = at }
-  [List.filled(8, dot), changed].map(p => {
-    segments: List<Segment> = [
-      :line(p[1]),
-      :quadratic([p[2], p[3]], p[4]),
-      :cubic(p[5], p[6], p[7]),
-    ]
-    Outline { contours: [Contour { start: dot, segments: [] }, Contour { start: p[0], segments }] }
-  })
-}
-
-fn place_for(position: Int) -> Place {
-  Place { variant: 1, contour: 1, segment: [0, 0, 1, 1, 1, 2, 2, 2][position] }
-}
+import ./helpers { place_for, with_points }
+import ./outline { point }
 
 test "a tolerance has to be a finite number of at least 1" {
   tolerance = each(1.0.nextafter(0.0), 0.0, -1.0, F64.nan(), F64.infinity())
