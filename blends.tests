@@ -1,27 +1,9 @@
 // Blends of straight and nearly straight cubics, through the public calls.
 import random
-import ./matchingcurves { Contour, Outline, Point, convert_all, convert_to_truetype, point }
+import ./matchingcurves { Point, point }
 import ./cubic as geometry { Cubic }
-import ./helpers { GridCubic, GridPoint, cubic, cubic_of }
+import ./helpers { GridCubic, GridPoint, cubic, cubic_of, new_handles }
 import ./model { cubic_at, distance_to_line, largest_coordinate, sampled_error, should_be_lines }
-
-fn shape(curve: Cubic) -> Outline {
-  Cubic { start, first_handle, second_handle, end } = curve
-  Outline { contours: [Contour { start, segments: [:cubic(first_handle, second_handle, end)] }] }
-}
-
-// Returns each variant's new handles, of which a line has none.
-fn fractional_handles(curves: [Cubic], tolerance: F64) -> List<List<Point>> {
-  convert_all(curves.map(shape), tolerance).map(one => {
-    if one.contours[0].segments[0] is :quadratic(handles, _) { copy handles[..] } else { [] }
-  })
-}
-
-fn whole_handles(curves: [Cubic], tolerance: F64) -> List<List<Point>> {
-  convert_to_truetype(curves.map(shape), tolerance, false).map(one => {
-    one.contours[0].filter(at => not at.is_on_curve).map(at => point(F64(at.x), F64(at.y)))
-  })
-}
 
 fn blend(points: [Point], weights: [F64]) -> Point {
   var sum = point(0, 0)
@@ -89,7 +71,7 @@ test "whole edges become lines by the rule, and blend within the tolerance" (
   }
 
   curves = family.map(one => one.cubic())
-  for handles in [fractional_handles(curves, 1.0), whole_handles(curves, 1.0)] {
+  for handles in [new_handles(curves, 1.0), new_handles(curves, 1.0, :whole)] {
     expect_close_blends(curves, handles, 1.0)
     expect handles[0].is_empty() == should_be_lines(curves)
   }
@@ -118,10 +100,10 @@ test "lines blend within the finest tolerance, however nearly their cubics agree
     })
 
     size = curves.map(largest_coordinate).max() else panic("there are no variants")
-    is_line = fractional_handles(curves, size)[0].is_empty()
-    expect fractional_handles(curves.reversed(), size)[0].is_empty() == is_line
+    is_line = new_handles(curves, size)[0].is_empty()
+    expect new_handles(curves.reversed(), size)[0].is_empty() == is_line
     tolerance = size * if is_line { 5.7e-14 } else { 0.01 }
-    expect_close_blends(curves, fractional_handles(curves, tolerance), tolerance)
+    expect_close_blends(curves, new_handles(curves, tolerance), tolerance)
   }
 }
 
@@ -141,7 +123,7 @@ test "edges that agree but for rounding are lines, at any size and position" (se
       }
     })
 
-    expect fractional_handles(curves, scale).all(handles => handles.is_empty())
+    expect new_handles(curves, scale).all(handles => handles.is_empty())
   }
 }
 
@@ -156,8 +138,8 @@ test "a variant that's a point changes nothing for the others, and is split as t
   curves = others[..place] + [cubic(spot, spot, spot, spot)] + others[place..]
 
   (without, beside) = each(
-    (fractional_handles(others, 1.0), fractional_handles(curves, 1.0)),
-    (whole_handles(others, 1.0), whole_handles(curves, 1.0)),
+    (new_handles(others, 1.0), new_handles(curves, 1.0)),
+    (new_handles(others, 1.0, :whole), new_handles(curves, 1.0, :whole)),
   )
 
   expect beside[..place] + beside[place + 1..] == without

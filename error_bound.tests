@@ -1,8 +1,7 @@
-import ./helpers { GridCubic, cubic }
+import ./helpers { GridCubic, cubic, origin }
 import ./model { cubic_at, distance }
 import ./outline { point }
 
-const origin = point(0, 0)
 const at_rest = cubic(origin, origin, origin, origin)
 
 test "the bound agrees with the farthest of many samples" (one: GridCubic, other: GridCubic) {

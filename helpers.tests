@@ -1,7 +1,14 @@
-// Builds the inputs that the tests share. model.tests judges the results.
-import ./cubic { Cubic }
+// Builds the inputs that the tests share, and reads their results, which model.tests judges.
+import ./cubic as geometry
+import ./fit { Units }
+import ./matchingcurves { TrueTypePoint, convert_all, convert_to_truetype }
 import ./outline { Contour, Outline, Point, Segment, point }
 import ./problems { Place }
+
+// The tests of the public calls can't import the package's private modules.
+pub type Cubic = geometry.Cubic
+
+pub const origin = point(0, 0)
 
 // Generated points lie on a grid, where they often coincide or line up.
 pub data GridPoint { x: i8, y: i8 }
@@ -28,6 +35,48 @@ pub fn cubic_of(points: [Point]) -> Cubic {
 // Returns the cubic that has each of a curve's points moved by a function.
 pub fn mapped(curve: Cubic, move: fn(Point) -> Point) -> Cubic {
   cubic_of(curve.points().map(move))
+}
+
+// Returns an outline with one contour.
+pub fn shape(start: Point, segments: [Segment], is_closed: Bool = true) -> Outline {
+  Outline { contours: [Contour { start, segments, is_closed }] }
+}
+
+// Returns an outline with nothing but one cubic.
+pub fn lone(curve: Cubic, is_closed: Bool = true) -> Outline {
+  shape(curve.start, [:cubic(curve.first_handle, curve.second_handle, curve.end)], is_closed)
+}
+
+pub fn on(x: Int, y: Int) -> TrueTypePoint { TrueTypePoint { x, y, is_on_curve: true } }
+pub fn off(x: Int, y: Int) -> TrueTypePoint { TrueTypePoint { x, y, is_on_curve: false } }
+
+pub fn position_of(at: TrueTypePoint) -> Point { point(F64(at.x), F64(at.y)) }
+
+// Returns the TrueType points of an outline's first contour.
+pub fn points_of(
+  only: Outline,
+  tolerance: F64 = 1.0,
+  is_reversed: Bool = false,
+) -> List<TrueTypePoint> {
+  convert_to_truetype([only], tolerance, is_reversed)[0].contours[0]
+}
+
+// Converts the variants of a lone cubic, and returns each one's new handles. A line has none.
+pub fn new_handles(
+  curves: [Cubic],
+  tolerance: F64,
+  units: Units = :fractional,
+  is_closed: Bool = true,
+) -> List<List<Point>> {
+  variants = curves.map(curve => lone(curve, is_closed))
+  match units {
+    :fractional => convert_all(variants, tolerance).map(one => {
+      if one.contours[0].segments[0] is :quadratic(handles, _) { copy handles[..] } else { [] }
+    })
+    :whole => convert_to_truetype(variants, tolerance, false).map(one => {
+      one.contours[0].filter(at => not at.is_on_curve).map(position_of)
+    })
+  }
 }
 
 const dot = point(1, 1)

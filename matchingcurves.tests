@@ -1,4 +1,7 @@
-import ./helpers { GridCubic, GridPoint, cubic }
+import ./cubic as geometry { Cubic }
+import ./helpers {
+  GridCubic, GridPoint, cubic, cubic_of, lone, mapped, new_handles, origin, position_of, shape,
+}
 import ./model {
   direction_error, distance, distance_to_line, expect_directions_kept, largest_coordinate,
   sampled_error, should_be_lines, suits_truetype,
@@ -7,16 +10,14 @@ import ./model {
 // A quarter of a disk.
 fn wedge(radius: F64) -> Outline {
   near = radius * 0.5625
-  segments: List<Segment> = [
+  shape(origin, [
     :line(point(radius, 0)),
     :cubic(point(radius, near), point(near, radius), point(0, radius)),
-  ]
-
-  Outline { contours: [Contour { start: point(0, 0), segments }] }
+  ])
 }
 
-fn handle_counts(shape: QuadraticOutline) -> List<Int> {
-  shape.contours.flat_map(contour => contour.segments.map(segment => match segment {
+fn handle_counts(converted: QuadraticOutline) -> List<Int> {
+  converted.contours.flat_map(contour => contour.segments.map(segment => match segment {
     :line(_) => 0
     :quadratic(handles, _) => handles.size
   }))
@@ -44,7 +45,7 @@ test "variants are all split like the one that needs it most" {
   expect handle_counts(convert(wedge(10.0), 1.0)) == [0, 1]
   expect handle_counts(convert(wedge(1000.0), 1.0)) == [0, 5]
   converted = convert_all([wedge(10.0), wedge(1000.0), wedge(0.0)], 1.0)
-  expect converted.map(shape => handle_counts(shape)) == [[0, 5], [0, 5], [0, 5]]
+  expect converted.map(handle_counts) == [[0, 5], [0, 5], [0, 5]]
 }
 
 test "each curve gets its own count" {
@@ -147,10 +148,10 @@ test "any family comes back compatible and faithful" (family: List<MovingContour
   (variants, tolerance) = (variants_of(family), 0.02 * 1.04.powi(size))
   converted = convert_all(variants, tolerance)
   expect converted.size == 3
-  for v, shape in converted {
-    expect handle_counts(shape) == handle_counts(converted[0])
-    expect shape.contours.size == family.size
-    for c, contour in shape.contours {
+  for v, one in converted {
+    expect handle_counts(one) == handle_counts(converted[0])
+    expect one.contours.size == family.size
+    for c, contour in one.contours {
       expect_faithful(variants[v].contours[c], straight_places(variants, c), contour, tolerance)
     }
   }
@@ -163,7 +164,7 @@ fn expect_points_follow(
   points: [TrueTypePoint],
   tolerance: F64,
 ) {
-  positions = points.map(at => point(F64(at.x), F64(at.y)))
+  positions = points.map(position_of)
   expect points[0].is_on_curve and positions[0] == original.start
   var from = 0
   for index, segment in original.segments {
@@ -203,9 +204,9 @@ test "any family's TrueType points pair up, and follow it" (family: List<MovingC
   forward = convert_to_truetype(variants, tolerance, false)
   backward = convert_to_truetype(variants, tolerance, true)
   expect forward.size == 3 and backward.size == 3
-  for v, shape in forward {
-    expect shape.contours.size == family.size and backward[v].contours.size == family.size
-    for c, points in shape.contours {
+  for v, one in forward {
+    expect one.contours.size == family.size and backward[v].contours.size == family.size
+    for c, points in one.contours {
       expect points.map(at => at.is_on_curve) == forward[0].contours[c].map(at => at.is_on_curve)
       expect backward[v].contours[c] == points[..1] + points[1..].reversed()
       is_implied = variants.all(other => {
@@ -223,34 +224,21 @@ test "any family's TrueType points pair up, and follow it" (family: List<MovingC
   }
 }
 
-fn one_curve(start: Point, a: Point, b: Point, end: Point) -> Outline {
-  Outline { contours: [Contour { start, segments: [:cubic(a, b, end)], is_closed: false }] }
-}
-
-fn only_handles(shape: QuadraticOutline) -> Handles {
-  :quadratic(handles, _) = shape.contours[0].segments[0] else panic("a cubic became a line")
-  handles
-}
-
 // This runs out and back, so it isn't straight, but it's so small that it passes at any count. As
 // one more variant, it keeps the others curves, and changes nothing else.
-fn spike() -> Outline {
-  tip = point(1.0.ldexp(-1070), 0)
-  one_curve(point(0, 0), tip, tip, point(0, 0))
-}
+const curve_keeper = cubic(origin, point(1.0.ldexp(-1070), 0), point(1.0.ldexp(-1070), 0), origin)
 
 // Returns the handles that a cubic gets when it has to stay a curve. By itself it has to get the
 // same ones, unless it's straight to within README.md's limit and becomes a line.
-fn curve_handles(shape: Outline, tolerance: F64) -> Handles {
-  handles = only_handles(convert_all([shape, spike()], tolerance)[0])
-  start = shape.contours[0].start
-  :cubic(a, b, end) = shape.contours[0].segments[0] else panic("that isn't a cubic")
-  alone = convert(shape, tolerance).contours[0].segments
-  if alone != [:quadratic(handles, end)] {
-    size = largest_coordinate(cubic(start, a, b, end))
-    expect alone == [:line(end)]
-    for at in [a, b] {
-      expect distance_to_line(at / size, start / size, end / size) <= 1e-14
+fn curve_handles(curve: Cubic, tolerance: F64) -> List<Point> {
+  handles = new_handles([curve, curve_keeper], tolerance, is_closed: false)[0]
+  expect not handles.is_empty()
+  alone = convert(lone(curve, is_closed: false), tolerance).contours[0].segments
+  if alone != [:quadratic(handles, curve.end)] {
+    expect alone == [:line(curve.end)]
+    unit = mapped(curve, at => at / largest_coordinate(curve))
+    for at in [unit.first_handle, unit.second_handle] {
+      expect distance_to_line(at, unit.start, unit.end) <= 1e-14
     }
   }
 
@@ -259,8 +247,8 @@ fn curve_handles(shape: Outline, tolerance: F64) -> Handles {
 
 test "any floats are refused or fitted" (points: [Point; 4], tolerance: F64) {
   set_time_limit(120s)
-  [start, a, b, end] = points
-  handles = curve_handles(one_curve(start, a, b, end), tolerance) catch _ {
+  curve = cubic_of(points)
+  handles = curve_handles(curve, tolerance) catch _ {
     sizes = points.flat_map(p => [p.x.abs(), p.y.abs()]) + [1e-300]
     expect not tolerance.is_finite()
       or sizes.any(size => not (size <= 1e300 and tolerance >= size * 6e-14))
@@ -268,8 +256,8 @@ test "any floats are refused or fitted" (points: [Point; 4], tolerance: F64) {
     return
   }
 
-  expect sampled_error(cubic(start, a, b, end), handles) <= tolerance
-  expect_directions_kept(cubic(start, a, b, end), handles, tolerance)
+  expect sampled_error(curve, handles) <= tolerance
+  expect_directions_kept(curve, handles, tolerance)
 }
 
 test "the bound and the directions hold at any size and position" (
@@ -280,12 +268,11 @@ test "the bound and the directions hold at any size and position" (
 ) {
   scale = 1.0.ldexp(Int(size) * 7) * 1.1
   offset = shift.point() * each(0.0, 1e3, 1e8)
-  p = each(grid.cubic(), grid.cramped()).points().map(corner => (corner + offset) * scale)
-  (start, a, b, end) = (p[0], p[1], p[2], p[3])
+  curve = mapped(each(grid.cubic(), grid.cramped()), corner => (corner + offset) * scale)
   tolerance = 0.001 * 1.05.powi(fine) * scale
-  handles = curve_handles(one_curve(start, a, b, end), tolerance)
-  expect sampled_error(cubic(start, a, b, end), handles) <= tolerance
-  expect_directions_kept(cubic(start, a, b, end), handles, tolerance)
+  handles = curve_handles(curve, tolerance)
+  expect sampled_error(curve, handles) <= tolerance
+  expect_directions_kept(curve, handles, tolerance)
 }
 
 test "a nearly straight curve keeps its directions, at any size and position" {
@@ -295,25 +282,25 @@ test "a nearly straight curve keeps its directions, at any size and position" {
   (along, across) = (point(8, 6), point(-6, 8))
   for step in 0..200 {
     bend = across * 0.85.powi(step)
-    shape = [point(0, 0), along + bend * first_side, along * 2 + bend * second_side, along * 3]
-    p = shape.map(corner => (corner + offset) * scale)
-    handles = curve_handles(one_curve(p[0], p[1], p[2], p[3]), 20.0 * scale)
-    expect_directions_kept(cubic(p[0], p[1], p[2], p[3]), handles, 20.0 * scale)
+    drawn = cubic(origin, along + bend * first_side, along * 2 + bend * second_side, along * 3)
+    curve = mapped(drawn, corner => (corner + offset) * scale)
+    handles = curve_handles(curve, 20.0 * scale)
+    expect_directions_kept(curve, handles, 20.0 * scale)
   }
 }
 
 test "an end with no handle of its own turns more as the tolerance gets finer" {
   (tolerance, most) = each((1.0, 1e-12), (1e-6, 2e-7), (1e-9, 2e-4))
-  (start, handle, end) = (point(700, 900), point(813, 951), point(1000, 1000))
-  handles = curve_handles(one_curve(start, start, handle, end), tolerance)
-  expect direction_error(cubic(start, start, handle, end), handles) < most
-  expect_directions_kept(cubic(start, start, handle, end), handles, tolerance)
+  curve = cubic(point(700, 900), point(700, 900), point(813, 951), point(1000, 1000))
+  handles = curve_handles(curve, tolerance)
+  expect direction_error(curve, handles) < most
+  expect_directions_kept(curve, handles, tolerance)
 }
 
 test "a straight curve's lone handle is kept off its end, as it is off its start" {
   (far, handle, bare) = (point(0, 0), point(20, 40), point(30, 60))
-  shape = each(one_curve(bare, bare, handle, far), one_curve(far, handle, bare, bare))
-  handles = curve_handles(shape, 1.0)
+  curve = each(cubic(bare, bare, handle, far), cubic(far, handle, bare, bare))
+  handles = curve_handles(curve, 1.0)
   expect handles.size == 1
   expect (distance(handles[0], bare) - 0.125).abs() < 1e-12
 }
@@ -327,8 +314,8 @@ test "no straight curve has a handle left right beside an endpoint" (
   (end, room) = (start + stride * 6.0, stride.max_abs_component() * 6.0)
   for first in -2..=8 {
     for second in -2..=8 {
-      shape = one_curve(start, start + stride * F64(first), start + stride * F64(second), end)
-      handles = curve_handles(shape, tolerance)
+      curve = cubic(start, start + stride * F64(first), start + stride * F64(second), end)
+      handles = curve_handles(curve, tolerance)
       least = min(tolerance, room / F64(handles.size)) / 8.0 - 1e-12
       expect distance(handles[0], start) >= least
       expect distance(handles[handles.size - 1], end) >= least
@@ -339,7 +326,7 @@ test "no straight curve has a handle left right beside an endpoint" (
 test "a straight curve with a handle on its endpoint is one piece at a fine tolerance too" {
   (start, handle, end) = (point(700, 900), point(813, 951), point(1039, 1053))
   tolerance = each(1.0, 1e-4, 1e-6, 1e-9)
-  expect curve_handles(one_curve(start, start, handle, end), tolerance).size == 1
+  expect curve_handles(cubic(start, start, handle, end), tolerance).size == 1
 }
 
 test "a curve that's all but a quadratic is one piece, however fine the tolerance" (
@@ -358,21 +345,20 @@ test "a curve that's all but a quadratic is one piece, however fine the toleranc
   handle = start + toward.point().normalize_or_zero() * (reach * tolerance)
   first = start + (handle - start) * 2.0 / 3.0
   second = end + (handle - end) * 2.0 / 3.0 + (handle - end).normalize_or_zero() * slide * tolerance
-  p = each([start, first, second, end], [end, second, first, start])
+  curve = each(cubic(start, first, second, end), cubic(end, second, first, start))
 
-  handles = curve_handles(one_curve(p[0], p[1], p[2], p[3]), tolerance)
+  handles = curve_handles(curve, tolerance)
   expect handles.size == 1
-  expect sampled_error(cubic(p[0], p[1], p[2], p[3]), handles) <= tolerance
-  expect_directions_kept(cubic(p[0], p[1], p[2], p[3]), handles, tolerance)
+  expect sampled_error(curve, handles) <= tolerance
+  expect_directions_kept(curve, handles, tolerance)
 }
 
 test "a curve that's only some floats wide keeps its directions, alone or beside a large one" {
   (spot, spacing) = (point(700, 900), 700.0.nextafter(701.0) - 700.0)
-  wave = [point(0, 0), point(1, 1), point(2, -1), point(3, 0)]
-  (p, q) = (wave.map(at => spot + at * spacing), wave.map(at => at * 1000.0))
-  (speck, large) = (one_curve(p[0], p[1], p[2], p[3]), one_curve(q[0], q[1], q[2], q[3]))
-  handles = only_handles(convert_all([speck, each(large, speck), spike()], 1.0)[0])
-  expect direction_error(cubic(p[0], p[1], p[2], p[3]), handles) <= 0.04
+  wave = cubic(origin, point(1, 1), point(2, -1), point(3, 0))
+  (speck, large) = (mapped(wave, at => spot + at * spacing), mapped(wave, at => at * 1000.0))
+  handles = new_handles([speck, each(large, speck), curve_keeper], 1.0, is_closed: false)[0]
+  expect direction_error(speck, handles) <= 0.04
 }
 
 test "the bound and the directions hold as a curve shrinks to nothing" (
@@ -381,12 +367,12 @@ test "the bound and the directions hold as a curve shrinks to nothing" (
 ) {
   scale = each(F64.smallest_normal(), 1.1, 1e200)
   tolerance = scale * each(8e-12, 1.0)
-  shape = each(grid.cubic(), grid.cramped()).points()
+  drawn = each(grid.cubic(), grid.cramped())
   for halvings in 36..58 {
-    p = shape.map(corner => (at.point() + corner * 0.5.powi(halvings)) * scale)
-    handles = curve_handles(one_curve(p[0], p[1], p[2], p[3]), tolerance)
-    expect sampled_error(cubic(p[0], p[1], p[2], p[3]), handles) <= tolerance
-    expect_directions_kept(cubic(p[0], p[1], p[2], p[3]), handles, tolerance)
+    curve = mapped(drawn, corner => (at.point() + corner * 0.5.powi(halvings)) * scale)
+    handles = curve_handles(curve, tolerance)
+    expect sampled_error(curve, handles) <= tolerance
+    expect_directions_kept(curve, handles, tolerance)
   }
 }
 
@@ -396,12 +382,13 @@ test "a blend of curves is close to the blend of originals" (
   at: u8,
 ) {
   (p, q, share) = (one.cubic().points(), other.cubic().points(), F64(at) / 255.0)
-  var variants = [p, q].map(four => one_curve(four[0], four[1], four[2], four[3]))
-  if should_be_lines([one.cubic(), other.cubic()]) { variants.push(spike()) }
+  var curves: List<Cubic> = [one.cubic(), other.cubic()]
+  if should_be_lines(curves) { curves.push(curve_keeper) }
 
-  results = convert_all(variants, 0.5)
-  (from, to) = (only_handles(results[0]), only_handles(results[1]))
-  blend = List.filled_by(4, i => p[i].mix(q[i], share))
+  results = new_handles(curves, 0.5, is_closed: false)
+  (from, to) = (results[0], results[1])
+  expect not from.is_empty() and to.size == from.size
+  original = cubic_of(List.filled_by(4, i => p[i].mix(q[i], share)))
   handles = List.filled_by(from.size, i => from[i].mix(to[i], share))
-  expect sampled_error(cubic(blend[0], blend[1], blend[2], blend[3]), handles) <= 0.5
+  expect sampled_error(original, handles) <= 0.5
 }

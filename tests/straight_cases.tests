@@ -1,31 +1,17 @@
 // Straight cubics, through the public calls.
 import matchingcurves {
-  Contour, Mismatch, Outline, Place, Point, QuadraticSegment, Segment, TrueTypePoint, convert,
-  convert_all, convert_to_truetype, point,
+  Mismatch, Outline, Place, Point, QuadraticSegment, convert, convert_all, convert_to_truetype,
+  point,
 }
+import ../helpers { cubic, lone, off, on, origin, points_of, shape }
 
-fn on(x: Int, y: Int) -> TrueTypePoint { TrueTypePoint { x, y, is_on_curve: true } }
-fn off(x: Int, y: Int) -> TrueTypePoint { TrueTypePoint { x, y, is_on_curve: false } }
-
-fn shape(start: Point, segments: [Segment]) -> Outline {
-  Outline { contours: [Contour { start, segments }] }
-}
-
-fn from_origin(a: Point, b: Point, end: Point) -> Outline {
-  shape(point(0, 0), [:cubic(a, b, end)])
-}
-
-fn stem() -> Outline { from_origin(point(0, 0), point(500, 0), point(500, 0)) }
+fn stem() -> Outline { lone(cubic(origin, origin, point(500, 0), point(500, 0))) }
 
 // Returns the first contour's segments, having checked that both fractional calls agree on them.
 fn segments_of(only: Outline, tolerance: F64 = 1.0) -> List<QuadraticSegment> {
   converted = convert(only, tolerance)
   expect convert_all([only], tolerance) == [converted]
   converted.contours[0].segments
-}
-
-fn points_of(only: Outline, tolerance: F64 = 1.0) -> List<TrueTypePoint> {
-  convert_to_truetype([only], tolerance, false)[0].contours[0]
 }
 
 test "a stem comes back as a line, at any tolerance, and in an open contour too" {
@@ -36,7 +22,7 @@ test "a stem comes back as a line, at any tolerance, and in an open contour too"
 }
 
 test "a cubic that's straight in every variant is a line in each" {
-  bold = shape(point(10, 20), [:cubic(point(10, 20), point(610, 20), point(610, 20))])
+  bold = lone(cubic(point(10, 20), point(10, 20), point(610, 20), point(610, 20)))
   expect convert_all([stem(), bold], 1.0).map(one => one.contours[0].segments)
     == [[:line(point(500, 0))], [:line(point(610, 20))]]
   expect convert_to_truetype([stem(), bold], 1.0, false).map(one => one.contours[0])
@@ -52,8 +38,8 @@ test "a straight cubic's handles may be uneven, swapped or fractional" {
   )
 
   end = point(F64(x), F64(y))
-  expect segments_of(from_origin(a, b, end)) == [:line(end)]
-  expect points_of(from_origin(a, b, end)) == [on(0, 0), on(x, y)]
+  expect segments_of(lone(cubic(origin, a, b, end))) == [:line(end)]
+  expect points_of(lone(cubic(origin, a, b, end))) == [on(0, 0), on(x, y)]
 }
 
 test "a straight cubic that closes a contour leaves no point" {
@@ -69,27 +55,27 @@ test "a straight cubic that closes a contour leaves no point" {
 }
 
 test "a cubic that only looks straight stays a curve" {
-  expect points_of(from_origin(point(33, 17), point(67, 33), point(100, 50)))
+  expect points_of(lone(cubic(origin, point(33, 17), point(67, 33), point(100, 50))))
     == [on(0, 0), off(25, 13), off(75, 37), on(100, 50)]
 }
 
 test "a slight bend isn't flattened, however loose the tolerance" {
-  bow = from_origin(point(100, 0.001), point(200, 0.001), point(300, 0))
+  bow = lone(cubic(origin, point(100, 0.001), point(200, 0.001), point(300, 0)))
   tolerance = each(1.0, 100.0, F64.max_value())
   expect segments_of(bow, tolerance) is [:quadratic(handles, _)] and handles.size == 1
   expect points_of(bow, tolerance).map(at => at.is_on_curve) == [true, false, true]
 }
 
 test "a cubic that runs past its end and back stays a curve" {
-  spike = from_origin(point(50, 0), point(150, 0), point(100, 0))
-  expect segments_of(spike) is [:quadratic(handles, _)] and handles.size == 4
-  expect points_of(spike)
+  overshoot = lone(cubic(origin, point(50, 0), point(150, 0), point(100, 0)))
+  expect segments_of(overshoot) is [:quadratic(handles, _)] and handles.size == 4
+  expect points_of(overshoot)
     == [on(0, 0), off(19, 0), off(68, 0), off(107, 0), off(119, 0), on(100, 0)]
 }
 
 test "a cubic that's a single point keeps its handle" {
   spot = point(5, 5)
-  dot = shape(spot, [:cubic(spot, spot, spot)])
+  dot = lone(cubic(spot, spot, spot, spot))
   expect segments_of(dot) == [:quadratic([spot], spot)]
   expect points_of(dot) == [on(5, 5), off(5, 5)]
 }
@@ -111,7 +97,7 @@ test "a straight cubic is refused as any cubic is" {
     Place { variant: 0, contour: 0, segment: 0 },
     _,
   )
-  expect points_of(from_origin(point(0, 0), point(500, 0), point(500.5, 0))) fails :not_whole(
+  expect points_of(lone(cubic(origin, origin, point(500, 0), point(500.5, 0)))) fails :not_whole(
     Place { variant: 0, contour: 0, segment: 0 }
   )
 
@@ -127,9 +113,9 @@ test "a straight cubic is refused as any cubic is" {
 test "a straight cubic stays a curve if any other variant isn't straight" {
   var variants = [stem(), stem(), stem()]
   variants[each(0..3)] = each(
-    from_origin(point(100, 10), point(400, 10), point(500, 0)),
+    lone(cubic(origin, point(100, 10), point(400, 10), point(500, 0))),
     // It ends at its start, but isn't a point.
-    from_origin(point(10, 0), point(10, 0), point(0, 0)),
+    lone(cubic(origin, point(10, 0), point(10, 0), origin)),
   )
 
   for one in convert_all(variants, 1.0) {
@@ -141,8 +127,11 @@ test "a straight cubic stays a curve if any other variant isn't straight" {
   }
 }
 
-fn upright() -> Outline { from_origin(point(0, 0), point(0, 600), point(0, 600)) }
-fn slanted() -> Outline { from_origin(point(40, 200), point(80, 400), point(120, 600)) }
+fn upright() -> Outline { lone(cubic(origin, origin, point(0, 600), point(0, 600))) }
+
+fn slanted() -> Outline {
+  lone(cubic(origin, point(40, 200), point(80, 400), point(120, 600)))
+}
 
 // Whether a family of single cubics comes back as lines, having checked that the variants and the
 // calls all agree.
@@ -171,28 +160,28 @@ test "straight variants stay curves if a blend of them would bow" {
   expect not are_lines(stems, 100.0)
   expect are_lines([upright()]) and are_lines([slanted()])
 
-  across = from_origin(point(0, 0), point(0, 0), point(300, 0))
-  up = from_origin(point(0, 300), point(0, 300), point(0, 300))
+  across = lone(cubic(origin, origin, origin, point(300, 0)))
+  up = lone(cubic(origin, point(0, 300), point(0, 300), point(0, 300)))
   expect not are_lines([across, up])
 }
 
 test "straight variants are lines if they all run the same way, or are all spaced alike" {
-  parallel = shape(point(50, 0), [:cubic(point(50, 100), point(50, 450), point(50, 700))])
-  alike = from_origin(point(0, 0), point(120, 600), point(120, 600))
+  parallel = lone(cubic(point(50, 0), point(50, 100), point(50, 450), point(50, 700)))
+  alike = lone(cubic(origin, origin, point(120, 600), point(120, 600)))
   expect are_lines([upright(), parallel]) and are_lines([upright(), alike])
   expect not are_lines([upright(), parallel, alike])
 }
 
 test "opposite directions aren't the same" {
-  right = from_origin(point(0, 0), point(300, 0), point(300, 0))
-  expect not are_lines([right, from_origin(point(-100, 0), point(-200, 0), point(-300, 0))])
-  expect are_lines([right, from_origin(point(0, 0), point(-300, 0), point(-300, 0))])
+  right = lone(cubic(origin, origin, point(300, 0), point(300, 0)))
+  expect not are_lines([right, lone(cubic(origin, point(-100, 0), point(-200, 0), point(-300, 0)))])
+  expect are_lines([right, lone(cubic(origin, origin, point(-300, 0), point(-300, 0)))])
 }
 
 fn at_thirds() -> Outline {
   (a, b) =
     (point(133.33333333333334, 233.33333333333334), point(166.66666666666669, 466.6666666666667))
-  shape(point(100, 0), [:cubic(a, b, point(200, 700))])
+  lone(cubic(point(100, 0), a, b, point(200, 700)))
 }
 
 test "a slanted edge with its handles at thirds is a line, alone or beside another" {
@@ -201,21 +190,20 @@ test "a slanted edge with its handles at thirds is a line, alone or beside anoth
 
   (a, b) =
     (point(153.33333333333334, 236.66666666666666), point(196.66666666666669, 473.3333333333333))
-  expect are_lines([at_thirds(), shape(point(110, 0), [:cubic(a, b, point(240, 710))])])
+  expect are_lines([at_thirds(), lone(cubic(point(110, 0), a, b, point(240, 710)))])
 }
 
 test "a level edge whose handles are off by rounding is a line" {
   (a, b) = (point(100, 0.10000000000000002), point(200, 0.10000000000000002))
-  expect segments_of(shape(point(0, 0.1), [:cubic(a, b, point(300, 0.1))]))
-    == [:line(point(300, 0.1))]
+  expect segments_of(lone(cubic(point(0, 0.1), a, b, point(300, 0.1)))) == [:line(point(300, 0.1))]
 }
 
 test "a handle that's 1e-9 to the side, or past the end, keeps a curve" {
   (a, b) = each((point(100, 1e-9), point(200, 0)), (point(100, 0), point(300.000000001, 0)))
-  expect not are_lines([from_origin(a, b, point(300, 0))], each(1.0, 100.0))
+  expect not are_lines([lone(cubic(origin, a, b, point(300, 0)))], each(1.0, 100.0))
 }
 
-fn collapsed(spot: Point = point(0, 0)) -> Outline { shape(spot, [:cubic(spot, spot, spot)]) }
+fn collapsed(spot: Point = point(0, 0)) -> Outline { lone(cubic(spot, spot, spot, spot)) }
 
 test "an edge that collapses in one variant is a line in all" {
   expect are_lines([stem(), collapsed()]) and are_lines([collapsed(), stem()])

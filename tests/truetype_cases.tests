@@ -1,33 +1,18 @@
 // TrueType points, through the public call.
-import matchingcurves {
-  Contour, Outline, Place, Point, Segment, TrueTypePoint, convert_to_truetype, point,
+import matchingcurves { Outline, Place, Point, Segment, convert_to_truetype, point }
+import ../helpers {
+  Cubic, cubic, lone, new_handles, off, on, origin, points_of, position_of, shape,
 }
-import ../helpers { cubic }
 import ../model { peak_error }
 
-fn on(x: Int, y: Int) -> TrueTypePoint { TrueTypePoint { x, y, is_on_curve: true } }
-fn off(x: Int, y: Int) -> TrueTypePoint { TrueTypePoint { x, y, is_on_curve: false } }
-
-fn shape(start: Point, segments: [Segment], is_closed: Bool = true) -> Outline {
-  Outline { contours: [Contour { start, segments, is_closed }] }
-}
-
-fn points_of(
-  only: Outline,
-  tolerance: F64 = 1.0,
-  is_reversed: Bool = false,
-) -> List<TrueTypePoint> {
-  convert_to_truetype([only], tolerance, is_reversed)[0].contours[0]
-}
-
-// Returns one cubic's handles, having checked its endpoints and its error.
-fn handles_for(start: Point, a: Point, b: Point, end: Point, tolerance: F64 = 1.0) -> List<Point> {
-  points = points_of(shape(start, [:cubic(a, b, end)]), tolerance)
-  (positions, last) = (points.map(at => point(F64(at.x), F64(at.y))), points.size - 1)
-  expect positions[0] == start and positions[last] == end
-  for i, at in points { expect at.is_on_curve == (i == 0 or i == last) }
-  expect peak_error(cubic(start, a, b, end), positions[1..last]) <= tolerance
-  positions[1..last]
+// Returns a cubic's handles in whole units, having checked its error and the points around them.
+fn checked_handles(curve: Cubic, tolerance: F64 = 1.0) -> List<Point> {
+  handles = new_handles([curve], tolerance, :whole)[0]
+  expect peak_error(curve, handles) <= tolerance
+  points = points_of(lone(curve), tolerance)
+  expect points.map(position_of) == [curve.start] + handles + [curve.end]
+  expect points[0].is_on_curve and points[points.size - 1].is_on_curve
+  handles
 }
 
 fn fin(last: Point) -> Outline {
@@ -48,31 +33,30 @@ test "all variants keep the last point if any of them needs it" {
 }
 
 test "handles that rounding would put too far off aren't used" {
-  (start, a, b, end) = (point(360, 0), point(360, 11), point(198, 20), point(0, 20))
-  unrounded = matchingcurves.convert(shape(start, [:cubic(a, b, end)]), 1.0)
-  :quadratic(plain, _) = unrounded.contours[0].segments[0] else panic("a cubic became a line")
-  rounded = plain.map(at => at.map(F64.round_half_ceiling))
-  expect rounded.size == 3 and peak_error(cubic(start, a, b, end), rounded) > 1.15
+  curve = cubic(point(360, 0), point(360, 11), point(198, 20), point(0, 20))
+  rounded = new_handles([curve], 1.0)[0].map(at => at.map(F64.round_half_ceiling))
+  expect rounded.size == 3 and peak_error(curve, rounded) > 1.15
 
-  handles = handles_for(start, a, b, end)
+  handles = checked_handles(curve)
   (first, last) = (handles[0], handles[handles.size - 1])
   expect first.x == 360.0 and first.y > 0.0 and last.y == 20.0 and last.x > 0.0
 }
 
 test "a handle isn't rounded onto its endpoint" {
-  first = handles_for(point(0, 0), point(0, 0), point(100, 0), point(300, 200))[0]
+  first = checked_handles(cubic(origin, origin, point(100, 0), point(300, 200)))[0]
   expect first.y == 0.0 and first.x >= 1.0
 }
 
 test "a lone handle that's out of range gives way to two" {
-  expect handles_for(point(16100, 0), point(16300, 100), point(16300, 200), point(16100, 300))
-    == [point(16250, 75), point(16250, 225)]
+  expect checked_handles(
+    cubic(point(16100, 0), point(16300, 100), point(16300, 200), point(16100, 300))
+  ) == [point(16250, 75), point(16250, 225)]
 }
 
 test "a cubic's handles may be fractional, but its end may not" {
   (start, a, b) = (point(0, 0), point(0, 80.25), point(100, 80.25))
-  arches = [100.0, 100.5, 16384.5].map(x => shape(start, [:cubic(a, b, point(x, 0))]))
-  expect handles_for(start, a, b, point(100, 0), 4.0).size == 2
+  arches = [100.0, 100.5, 16384.5].map(x => lone(cubic(start, a, b, point(x, 0))))
+  expect checked_handles(cubic(start, a, b, point(100, 0)), 4.0).size == 2
   expect points_of(arches[1], 4.0) fails :not_whole(Place { variant: 0, contour: 0, segment: 0 })
   expect points_of(arches[2], 4.0) fails :out_of_range(Place { variant: 0, contour: 0, segment: 0 })
   for arch in arches { expect points_of(arch, 0.99) fails :bad_tolerance(_) }
@@ -116,37 +100,38 @@ test "only one repeat of the start is left out, and no endpoint that's between t
 
 test "a short handle on a diagonal stays on it" {
   (start, handle, end) = (point(0, 0), point(100, 100), point(300, 200))
-  expect handles_for(start, point(1, 1), handle, end)
+  expect checked_handles(cubic(start, point(1, 1), handle, end))
     == [point(1, 1), point(67, 59), point(200, 150)]
-  expect handles_for(end, handle, start, start) == [point(200, 150), point(67, 58), point(1, 1)]
-  expect handles_for(start, start, handle, end)[0] == point(1, 1)
+  expect checked_handles(cubic(end, handle, start, start))
+    == [point(200, 150), point(67, 58), point(1, 1)]
+  expect checked_handles(cubic(start, start, handle, end))[0] == point(1, 1)
 
   // This one is straight, so it's only a curve beside a variant that isn't.
-  straight = shape(start, [:cubic(start, handle, point(300, 300))])
-  spike = shape(start, [:cubic(point(1, 0), point(1, 0), start)])
-  expect convert_to_truetype([straight, spike], 1.0, false)[0].contours
+  straight = lone(cubic(start, start, handle, point(300, 300)))
+  out_and_back = lone(cubic(start, point(1, 0), point(1, 0), start))
+  expect convert_to_truetype([straight, out_and_back], 1.0, false)[0].contours
     == [[on(0, 0), off(1, 1), on(300, 300)]]
 }
 
 test "a handle steps off its endpoint along a diagonal or an axis, whichever is nearer" {
   start = point(0, 0)
-  expect handles_for(start, start, point(-100, 60), point(-300, 100))
+  expect checked_handles(cubic(start, start, point(-100, 60), point(-300, 100)))
     == [point(-1, 1), point(-67, 33), point(-200, 80)]
-  expect handles_for(start, start, point(100, 30), point(300, 200))
+  expect checked_handles(cubic(start, start, point(100, 30), point(300, 200)))
     == [point(1, 0), point(38, 15), point(113, 57), point(225, 136)]
 }
 
 test "a short handle that rounding leaves off its endpoint can still turn an end by 45 degrees" {
-  expect handles_for(point(100, 100), point(99, 101), point(0, 200), point(-200, 300))[0]
+  expect checked_handles(cubic(point(100, 100), point(99, 101), point(0, 200), point(-200, 300)))[0]
     == point(100, 101)
 }
 
 test "an error of exactly the tolerance costs a piece, as the check allows for rounding" {
-  (start, a, b, end) = (point(0, 0), point(17, 20), point(31, 20), point(48, 0))
-  expect handles_for(start, a, b, end, 1.0 + 1e-9) == [point(24, 28)]
-  expect handles_for(start, a, b, end, 1.0).size == 2
+  curve = cubic(origin, point(17, 20), point(31, 20), point(48, 0))
+  expect checked_handles(curve, 1.0 + 1e-9) == [point(24, 28)]
+  expect checked_handles(curve, 1.0).size == 2
 }
 
 test "a curve that only looks straight takes two pieces" {
-  expect handles_for(point(0, 0), point(33, 17), point(67, 33), point(100, 50)).size == 2
+  expect checked_handles(cubic(origin, point(33, 17), point(67, 33), point(100, 50))).size == 2
 }
