@@ -1,7 +1,7 @@
 // Builds the inputs that the tests share, and reads their results, which model.tests judges.
 import ./cubic as geometry
 import ./fit { Units }
-import ./matchingcurves { TrueTypePoint, convert_all, convert_to_truetype }
+import ./matchingcurves { QuadraticOutline, TrueTypePoint, convert_all, convert_to_truetype }
 import ./outline { Contour, Outline, Point, Segment, point }
 import ./problems { Place }
 
@@ -36,6 +36,11 @@ pub fn cubic_of(points: [Point]) -> Cubic {
 pub fn mapped(curve: Cubic, move: fn(Point) -> Point) -> Cubic {
   cubic_of(curve.points().map(move))
 }
+
+// This runs out and back, so it isn't straight, but it's so small that it passes at any count. As
+// one more variant, it keeps the others curves, and changes nothing else.
+pub const curve_keeper =
+  cubic(origin, point(1.0.ldexp(-1070), 0), point(1.0.ldexp(-1070), 0), origin)
 
 // Returns an outline with one contour.
 pub fn shape(start: Point, segments: [Segment], is_closed: Bool = true) -> Outline {
@@ -77,6 +82,14 @@ pub fn new_handles(
       one.contours[0].filter(at => not at.is_on_curve).map(position_of)
     })
   }
+}
+
+// Returns how many handles each segment has, through all the contours.
+pub fn handle_counts(converted: QuadraticOutline) -> List<Int> {
+  converted.contours.flat_map(contour => contour.segments.map(segment => match segment {
+    :line(_) => 0
+    :quadratic(handles, _) => handles.size
+  }))
 }
 
 const dot = point(1, 1)

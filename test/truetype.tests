@@ -1,4 +1,4 @@
-// TrueType points, through the public call.
+// What `convert_to_truetype` makes of particular outlines.
 import matchingcurves { Outline, Place, Point, Segment, convert_to_truetype, point }
 import ../helpers {
   Cubic, cubic, lone, new_handles, off, on, origin, points_of, position_of, shape,

@@ -1,4 +1,4 @@
-// Straight cubics, through the public calls.
+// Which cubics become lines, in all three conversions.
 import matchingcurves {
   Mismatch, Outline, Place, Point, QuadraticSegment, convert, convert_all, convert_to_truetype,
   point,

@@ -1,9 +1,25 @@
-// Blends of straight and nearly straight cubics, through the public calls.
+// Blends of the results, where cubics stay curves and where they become lines.
+import matchingcurves { Point, point }
 import random
-import ./matchingcurves { Point, point }
-import ./cubic as geometry { Cubic }
-import ./helpers { GridCubic, GridPoint, cubic, cubic_of, new_handles }
-import ./model { cubic_at, distance_to_line, largest_coordinate, sampled_error, should_be_lines }
+import ../helpers { Cubic, GridCubic, GridPoint, cubic, cubic_of, curve_keeper, new_handles }
+import ../model { cubic_at, distance_to_line, largest_coordinate, sampled_error, should_be_lines }
+
+test "a blend of curves is close to the blend of originals" (
+  one: GridCubic,
+  other: GridCubic,
+  at: u8,
+) {
+  (p, q, share) = (one.cubic().points(), other.cubic().points(), F64(at) / 255.0)
+  var curves: List<Cubic> = [one.cubic(), other.cubic()]
+  if should_be_lines(curves) { curves.push(curve_keeper) }
+
+  results = new_handles(curves, 0.5, is_closed: false)
+  (from, to) = (results[0], results[1])
+  expect not from.is_empty() and to.size == from.size
+  original = cubic_of(List.filled_by(4, i => p[i].mix(q[i], share)))
+  handles = List.filled_by(from.size, i => from[i].mix(to[i], share))
+  expect sampled_error(original, handles) <= 0.5
+}
 
 fn blend(points: [Point], weights: [F64]) -> Point {
   var sum = point(0, 0)
