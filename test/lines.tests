@@ -3,7 +3,7 @@ import matchingcurves {
   Mismatch, Outline, Place, Point, QuadraticSegment, convert, convert_all, convert_to_truetype,
   point,
 }
-import ../helpers { cubic, lone, off, on, origin, points_of, shape }
+import ../helpers { cubic, handle_counts, lone, off, on, origin, points_of, shape }
 
 fn stem() -> Outline { lone(cubic(origin, origin, point(500, 0), point(500, 0))) }
 
@@ -217,4 +217,35 @@ test "a point doesn't make lines of variants that disagree, or that are all poin
   expect convert_all(spots.map(spot => collapsed(spot)), 1.0).map(one => one.contours[0].segments)
     == [[:quadratic([spots[0]], spots[0])], [:quadratic([spots[1]], spots[1])]]
   expect not are_lines(spots.map(spot => collapsed(spot)))
+}
+
+test "each place in a contour is judged by itself" {
+  // The first place shares a direction, the second a spacing, and the third neither.
+  triangles = [
+    shape(origin, [
+      :cubic(origin, point(300, 0), point(300, 0)),
+      :cubic(point(300, 0), point(300, 400), point(300, 400)),
+      :cubic(point(300, 400), origin, origin),
+    ]),
+    shape(origin, [
+      :cubic(point(100, 0), point(200, 0), point(400, 0)),
+      :cubic(point(400, 0), point(440, 400), point(440, 400)),
+      :cubic(point(330, 300), point(110, 100), origin),
+    ]),
+  ]
+
+  expect convert_all(triangles, 1.0).map(handle_counts) == [[0, 0, 6], [0, 0, 6]]
+  listed = convert_to_truetype(triangles, 1.0, false).map(one => one.contours[0])
+  expect listed[0][..3] == [on(0, 0), on(300, 0), on(300, 400)]
+  expect listed[0][3..] == [off(299, 399), off(239, 318), off(150, 200), off(61, 82), off(1, 1)]
+  expect listed[1][..3] == [on(0, 0), on(400, 0), on(440, 400)]
+  expect listed[1][3..] == [off(407, 370), off(319, 290), off(220, 200), off(121, 110), off(33, 30)]
+}
+
+test "a closing edge that collapses in one variant leaves no point in either" {
+  (right, far) = (point(100, 0), point(100, 100))
+  triangle = shape(origin, [:line(right), :line(far), :cubic(far, origin, origin)])
+  flat = shape(origin, [:line(right), :line(origin), :cubic(origin, origin, origin)])
+  expect convert_to_truetype([triangle, flat], 1.0, true).map(one => one.contours[0])
+    == [[on(0, 0), on(100, 100), on(100, 0)], [on(0, 0), on(0, 0), on(100, 0)]]
 }

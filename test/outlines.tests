@@ -1,9 +1,9 @@
-// What `convert` and `convert_all` make of whole outlines, and `pieces` of a segment.
+// Whole outlines: what is kept, how variants are split, and which of them correspond.
 import matchingcurves {
-  Contour, Mismatch, Outline, Piece, QuadraticContour, QuadraticSegment, convert, convert_all,
-  pieces, point,
+  Contour, Mismatch, Outline, Piece, Point, QuadraticContour, QuadraticSegment, Segment, convert,
+  convert_all, convert_to_truetype, pieces, point,
 }
-import ../helpers { handle_counts, origin, shape }
+import ../helpers { handle_counts, on, origin, shape }
 
 // A quarter of a disk.
 fn wedge(radius: F64) -> Outline {
@@ -62,4 +62,41 @@ test "variants that don't correspond are refused" {
     expected: :cubic,
     found: :line,
   })
+}
+
+fn polygon(corners: [Point]) -> Outline { shape(origin, corners.map(at => Segment.line(at))) }
+
+test "variants that run opposite ways round are accepted" {
+  (right, far, up) = (point(100, 0), point(100, 100), point(0, 100))
+  squares = [polygon([right, far, up]), polygon([up, far, right])]
+  expect convert_all(squares, 1.0).map(one => one.contours) == [
+    [
+      QuadraticContour {
+        start: origin,
+        segments: [:line(right), :line(far), :line(up)],
+        is_closed: true,
+      },
+    ],
+    [
+      QuadraticContour {
+        start: origin,
+        segments: [:line(up), :line(far), :line(right)],
+        is_closed: true,
+      },
+    ],
+  ]
+
+  expect convert_to_truetype(squares, 1.0, false).map(one => one.contours) == [
+    [[on(0, 0), on(100, 0), on(100, 100), on(0, 100)]],
+    [[on(0, 0), on(0, 100), on(100, 100), on(100, 0)]],
+  ]
+}
+
+test "a closing line that's spelled out doesn't correspond to one that's implied" {
+  corners = [point(100, 0), point(100, 100), origin]
+  triangles = [polygon(corners), polygon(corners[..2])]
+  message = "the variants differ at contour 0, segment 2: "
+    + "variant 0 has a line, but variant 1 has the end of a closed contour"
+  expect convert_all(triangles, 1.0) fails problem and "{problem}" == message
+  expect convert_to_truetype(triangles, 1.0, false) fails refusal and "{refusal}" == message
 }

@@ -1,5 +1,5 @@
 // What `convert_to_truetype` makes of particular outlines.
-import matchingcurves { Outline, Place, Point, Segment, convert_to_truetype, point }
+import matchingcurves { Outline, Place, Point, Segment, convert, convert_to_truetype, point }
 import ../helpers {
   Cubic, cubic, lone, new_handles, off, on, origin, points_of, position_of, shape,
 }
@@ -134,4 +134,30 @@ test "an error of exactly the tolerance costs a piece, as the check allows for r
 
 test "a curve that only looks straight takes two pieces" {
   expect checked_handles(cubic(origin, point(33, 17), point(67, 33), point(100, 50))).size == 2
+}
+
+test "a stem whose ends were rounded without its handles gets a hook at each end" {
+  (start, end) = (point(102, 0), point(102, 1434))
+  hooked = checked_handles(cubic(start, point(102.4, 0), point(102.4, 1433.6), end))
+  expect hooked.size == 10 and hooked[0] == point(103, 0) and hooked[9] == point(103, 1433)
+  expect points_of(lone(cubic(start, start, end, end))) == [on(102, 0), on(102, 1434)]
+}
+
+test "a lone handle that's out of range is tried next to the start, and not the end" {
+  curve = cubic(point(16100, 0), point(16383, 0), point(16383, 0), point(16000, 0))
+  expect convert(lone(curve), 1000.0).contours[0].segments
+    == [:quadratic([point(16549.5, 0)], curve.end)]
+  expect points_of(lone(curve), 1000.0) == [on(16100, 0), off(16101, 0), on(16000, 0)]
+  expect points_of(lone(curve.reversed()), 1000.0)
+    == [on(16000, 0), off(16287, 0), off(16312, 0), on(16100, 0)]
+}
+
+test "two variants can take more pieces than either does alone" {
+  first = cubic(origin, origin, point(40, 30), point(110, 70))
+  second = cubic(origin, origin, point(140, 80), point(210, 50))
+  expect checked_handles(first).size == 3 and checked_handles(second).size == 4
+  expect new_handles([first, second], 1.0, :whole) == [
+    [point(1, 1), point(9, 7), point(28, 19), point(54, 37), point(89, 58)],
+    [point(1, 1), point(30, 16), point(78, 37), point(134, 54), point(189, 59)],
+  ]
 }
