@@ -4,11 +4,11 @@ import ./cubic { Cubic }
 import ./fit { Fit, Units }
 import ./outline { Contour, Outline, QuadraticContour, QuadraticOutline, QuadraticSegment }
 import ./piece_count { smallest_count }
-import ./promises {
-  can_blend, curve_at, curve_in, has_fewest_pieces, has_right_lines, is_enough, is_fitted,
-  is_too_few, keeps_contour, keeps_outline, keeps_segment, may_be_line, passes_bound,
-  should_become_lines,
-}
+import ./promises/counts { has_fewest_pieces, is_enough, is_too_few }
+import ./promises/lines { edge_at, has_right_lines, may_be_line, should_become_lines }
+import ./promises/places { curve_at, curve_in }
+import ./promises/replacements { is_fitted, passes_bound }
+import ./promises/structure { can_blend, keeps_contour, keeps_outline, keeps_segment }
 import ./straight { Range, is_straight }
 
 part proofs/agreement

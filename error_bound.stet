@@ -2,7 +2,7 @@
 import ./cubic { Cubic }
 import ./outline { Point }
 import ./proofs/disk { disk_holds_hull, nudge }
-import ./textbook { on_cubic, fits_in_box, is_in_box, squared_gap }
+import ./textbook { fits_in_box, on_cubic, squared_gap }
 
 part proofs/error_bound, proofs/no_false_alarm
 

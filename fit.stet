@@ -7,7 +7,7 @@ import ./cubic { Cubic, direction, magnitude }
 import ./error_bound { stays_within }
 import ./grid
 import ./outline { Handles, Point, joint, pieces }
-import ./promises { is_ahead, lone_handle_slack }
+import ./promises/directions { is_ahead, lone_handle_slack }
 import ./textbook { extent_of, fits_in_box, heading_from, size_of }
 
 part proofs/directions, proofs/tolerance, proofs/whole_units

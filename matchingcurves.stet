@@ -9,15 +9,17 @@ import ./conversion
 import ./correspondence { all_correspond, is_first_mismatch }
 import ./outline
 import ./problems { is_first_problem }
-import ./promises {
-  can_blend, has_fewest_pieces, has_right_lines, is_faithful, is_usable, keeps_outline,
-  passes_bound, piece_end, suits_floats,
-}
+import ./promises/counts { has_fewest_pieces }
+import ./promises/lines { has_right_lines }
+import ./promises/refusals { is_usable, suits_floats }
+import ./promises/replacements { is_faithful, passes_bound }
+import ./promises/structure { can_blend, keeps_outline }
+import ./promises/tolerance { piece_end }
+import ./promises/truetype_points { lies_on_grid, lists_family, pairs_up }
 import ./proofs/faithful { passing_is_faithful }
 import ./proofs/listing { faithful_lies_on_grid, listed_family_pairs_up }
 import ./truetype
 import ./truetype_problems { is_acceptable, is_first_refusal }
-import ./truetype_promises { lies_on_grid, lists_family, pairs_up }
 
 pub type Point = outline.Point
 pub type Handles = outline.Handles

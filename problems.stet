@@ -3,9 +3,10 @@ import ./correspondence { Mismatch, all_correspond, first_mismatch, is_first_mis
 import ./cubic { Cubic }
 import ./fit { finest_tolerance }
 import ./outline { Contour, Outline, Point, Segment }
-import ./promises {
-  contour_suits_floats, curve_in, finest_for, has_modest_points, is_modest, is_usable,
-  segment_suits_floats, suits_floats,
+import ./promises/places { curve_in }
+import ./promises/refusals {
+  contour_suits_floats, finest_for, has_modest_points, is_modest, is_usable, segment_suits_floats,
+  suits_floats,
 }
 
 // This leaves room for the sums and differences of points, which would overflow near 1e308.

@@ -1,8 +1,8 @@
 // Lists the points of outlines that are already in whole units, as a TrueType font holds them.
 import ./grid { highest, lowest }
 import ./outline { Point, QuadraticContour, QuadraticOutline }
-import ./promises { can_blend }
-import ./truetype_promises {
+import ./promises/structure { can_blend }
+import ./promises/truetype_points {
   Mark, ends_at_start, is_at, is_on_grid, lies_on_grid, lists_contour, lists_family, marks,
 }
 

@@ -3,7 +3,7 @@ import ./correspondence { Mismatch, all_correspond, first_mismatch, is_first_mis
 import ./grid { highest, is_in_range, is_whole, lowest }
 import ./outline { Contour, Outline, Segment }
 import ./problems { Place }
-import ./truetype_promises {
+import ./promises/truetype_points {
   contour_suits_grid, has_no_fraction, is_in_bounds, segment_suits_grid, stays_in_bounds,
   suits_grid, suits_whole_units,
 }

@@ -2,7 +2,7 @@
 part of conversion
 
 import ../outline { Point }
-import ../promises { Aspect, all_agree, edge_at, exceeds, range_of }
+import ../promises/lines { Aspect, all_agree, exceeds, range_of }
 
 // The range runs from the highest of the edges' lows to the lowest of their highs.
 spec fn is_overlap_of(range: Range, variants: [Outline], c: Size, s: Size, aspect: Aspect) -> Bool {

@@ -3,6 +3,9 @@
 // more. Every bound is a share of `size`, which is the largest coordinate in either cubic.
 part of straight
 
+import ../promises/lines { is_near_line, is_near_share }
+import ../textbook { box_for, fits_in_box, is_in_box, size_of }
+
 // The shorter one's chord is a multiple of the longer one's, and not a negative one.
 pub proof fn same_direction_is_parallel(longer: Cubic, shorter: Cubic, size: F64) {
   require are_edges(longer, shorter, size)

@@ -2,7 +2,7 @@
 // the two outer handles were put on the tangents.
 part of fit
 
-import ../promises { keeps_directions }
+import ../promises/directions { keeps_directions }
 
 pub proof fn passing_keeps_directions(curve: Cubic, tolerance: F64, count: Count) {
   require Fit(curve, tolerance).piece_passes(count, 0)

@@ -1,7 +1,7 @@
 // Lemmas about points in a disk around the origin. In each, `r` is the square of its radius.
 import ../cubic { Cubic }
 import ../outline { Point }
-import ../textbook { on_cubic, fits_in_box, is_in_box }
+import ../textbook { fits_in_box, is_in_box, on_cubic }
 
 // A point that moves a little needs only a slightly larger disk.
 pub proof fn nudge(from: Point, to: Point, r: F64, step: F64) {

@@ -1,6 +1,8 @@
 // Why a curve that passes the subdivision is close at every parameter.
 part of error_bound
 
+import ../textbook { is_in_box }
+
 proof fn hull_is_near(curve: Cubic, halvings: Size) {
   require halvings <= max_halvings
   require is_in_unit_disk(curve.start), is_in_unit_disk(curve.first_handle)

@@ -2,10 +2,10 @@
 import ../cubic { Cubic }
 import ../fit { Units, passing_keeps_directions, passing_obeys_grid, passing_piece_is_close }
 import ../outline { Handles, Outline, QuadraticOutline }
-import ../promises {
-  curve_at, is_close_at, is_enough, is_faithful, is_fitted, is_judged_straight, is_ordinary,
-  obeys_units, passes_bound, stays_close, stays_on_line,
-}
+import ../promises/counts { is_enough }
+import ../promises/lines { is_judged_straight, stays_on_line }
+import ../promises/replacements { is_faithful, is_fitted, obeys_units, passes_bound }
+import ../promises/tolerance { is_close_at, is_ordinary, stays_close }
 import ../straight { straight_stays_on_line }
 import ../textbook { fits_in_box }
 

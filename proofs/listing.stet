@@ -1,14 +1,13 @@
 // Why converted variants can be listed without rounding, and why their lists pair up.
 import ../outline { Outline, Point, QuadraticContour, QuadraticOutline, QuadraticSegment }
-import ../promises {
-  can_blend, can_blend_contours, curve_at, handle_count, is_faithful, keeps_outline,
-}
-import ../textbook { fits_in_box }
-import ../truetype { TrueTypeOutline, TrueTypePoint }
-import ../truetype_promises {
+import ../promises/places { curve_at }
+import ../promises/replacements { is_faithful }
+import ../promises/structure { can_blend, can_blend_contours, handle_count, keeps_outline }
+import ../promises/truetype_points {
   ends_at_start, handles_of, is_on_grid, lies_on_grid, lists_contour, lists_family, marks,
-  obeys_grid, pairs_up, points_pair_up, segment_suits_grid, suits_grid,
+  obeys_grid, pairs_up, points_pair_up, suits_grid,
 }
+import ../truetype { TrueTypeOutline, TrueTypePoint }
 
 pub proof fn faithful_lies_on_grid(before: Outline, after: QuadraticOutline, tolerance: F64) {
   require suits_grid(before), keeps_outline(before, after)

@@ -2,8 +2,7 @@
 // the end's, give or take rounding.
 part of straight
 
-import ../promises { is_near_line, is_near_share, stays_on_line }
-import ../textbook { box_for, fits_in_box, is_in_box, size_of }
+import ../promises/lines { stays_on_line }
 
 pub proof fn straight_stays_on_line(curve: Cubic) {
   require is_straight(curve)

@@ -3,7 +3,7 @@
 part of fit
 
 import ../error_bound { are_close }
-import ../promises { is_close_at, is_ordinary, piece_end }
+import ../promises/tolerance { is_close_at, is_ordinary, piece_end }
 import ../textbook { is_in_box, on_cubic, on_quadratic, squared_gap }
 import ./disk { nudge }
 

@@ -1,7 +1,7 @@
 // Why a count that passes in whole units has its handles on the grid, and keeps the directions.
 part of fit
 
-import ../truetype_promises { is_in_bounds, is_on_grid, keeps_end, obeys_grid }
+import ../promises/truetype_points { is_in_bounds, is_on_grid, keeps_end, obeys_grid }
 
 pub proof fn passing_obeys_grid(curve: Cubic, tolerance: F64, count: Count) {
   require fits_in_box(curve, 16384.0)

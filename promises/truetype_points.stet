@@ -1,10 +1,10 @@
-// What TrueType points promise, in the terms that their claims use. None of this is compiled.
-import ./cubic { Cubic }
-import ./outline {
+// What TrueType points promise, from which requests are accepted to how the points are listed.
+import ../cubic { Cubic }
+import ../outline {
   Contour, Handles, Outline, Point, QuadraticContour, QuadraticOutline, QuadraticSegment, Segment,
 }
-import ./textbook { unit_vector }
-import ./truetype { TrueTypeOutline, TrueTypePoint }
+import ../textbook { unit_vector }
+import ../truetype { TrueTypeOutline, TrueTypePoint }
 
 pub spec fn suits_whole_units(tolerance: F64) -> Bool { 1.0 <= tolerance < F64.infinity() }
 
