@@ -7,7 +7,7 @@ import ./piece_count { smallest_count }
 import ./promises/counts { has_fewest_pieces, is_enough, is_too_few }
 import ./promises/lines { edge_at, has_right_lines, may_be_line, should_become_lines }
 import ./promises/places { curve_at, curve_in }
-import ./promises/replacements { is_fitted, passes_bound }
+import ./promises/replacements { is_fitted, passes_checks }
 import ./promises/structure { can_blend, keeps_contour, keeps_outline, keeps_segment }
 import ./straight { Range, is_straight }
 
@@ -18,7 +18,7 @@ pub fn convert(variants: [Outline], tolerance: F64, units: Units) -> List<Quadra
   claim result.size == variants.size
   claim every v in 0..variants.size { keeps_outline(variants[v], result[v]) }
   claim every v in 0..variants.size { can_blend(result[0], result[v]) }
-  claim every v in 0..variants.size { passes_bound(variants[v], result[v], tolerance, units) }
+  claim every v in 0..variants.size { passes_checks(variants[v], result[v], tolerance, units) }
   claim every v in 0..variants.size { has_fewest_pieces(variants, result[v], tolerance, units) }
   claim every v in 0..variants.size { has_right_lines(variants, result[v]) }
 

@@ -18,11 +18,11 @@ pub fn first_mismatch(variants: [Outline]) -> Mismatch? {
   // The last round of each loop looks just past the end, where another variant may have more.
   for contour in 0..first.contours.size + 1 {
     invariant every c in 0..contour {
-      every s: Size { all_agree_at(variants, c, s) }
+      every s: Size { have_same_kind_at(variants, c, s) }
     }
 
     for segment in 0..segment_count(first, contour) + 1 {
-      invariant every s in 0..segment { all_agree_at(variants, contour, s) }
+      invariant every s in 0..segment { have_same_kind_at(variants, contour, s) }
 
       expected = kind_at(first, contour, segment)
       for variant, outline in variants {
@@ -123,12 +123,12 @@ pub spec fn is_first_mismatch(named: Mismatch, variants: [Outline]) -> Bool {
     and named.found == kind_at(variants[named.variant], named.contour, named.segment)
     and named.found != named.expected
     and (every c in 0..named.contour {
-      every s: Size { all_agree_at(variants, c, s) }
+      every s: Size { have_same_kind_at(variants, c, s) }
     })
-    and every s in 0..named.segment { all_agree_at(variants, named.contour, s) }
+    and every s in 0..named.segment { have_same_kind_at(variants, named.contour, s) }
 }
 
-spec fn all_agree_at(variants: [Outline], contour: Size, segment: Size) -> Bool {
+spec fn have_same_kind_at(variants: [Outline], contour: Size, segment: Size) -> Bool {
   every variant in variants {
     kind_at(variant, contour, segment) == kind_at(variants[0], contour, segment)
   }

@@ -6,20 +6,22 @@ pub module
 must only panic explicitly
 
 import ./conversion
-import ./correspondence { all_correspond, is_first_mismatch }
+import ./correspondence
 import ./outline
 import ./problems { is_first_problem }
 import ./promises/counts { has_fewest_pieces }
 import ./promises/lines { has_right_lines }
-import ./promises/refusals { is_usable, suits_floats }
-import ./promises/replacements { is_faithful, passes_bound }
+import ./promises/refusals { is_acceptable_for_floats, is_float_tolerance, suits_floats }
+import ./promises/replacements { is_faithful, passes_checks }
 import ./promises/structure { can_blend, keeps_outline }
 import ./promises/tolerance { piece_end }
-import ./promises/truetype_points { lies_on_grid, lists_family, pairs_up }
+import ./promises/truetype_points {
+  is_acceptable_for_truetype, lies_on_grid, lists_family, pairs_up,
+}
 import ./proofs/faithful { passing_is_faithful }
 import ./proofs/listing { faithful_lies_on_grid, listed_family_pairs_up }
 import ./truetype
-import ./truetype_problems { is_acceptable, is_first_refusal }
+import ./truetype_problems { is_first_truetype_problem }
 
 pub type Point = outline.Point
 pub type Handles = outline.Handles
@@ -47,14 +49,7 @@ pub fn point(x: F64, y: F64) -> Point { outline.point(x, y) }
 // segment, with the same number of handles in every variant. Lines and quadratics are kept as they
 // are. The tolerance is a distance, in the same units as the points.
 pub fn convert_all(variants: [Outline], tolerance: F64) -> List<QuadraticOutline> fails Problem {
-  claim succeeds
-    == (is_usable(tolerance)
-      and all_correspond(variants)
-      and every variant in variants { suits_floats(variant, tolerance) })
-  claim if is_usable(tolerance) and not all_correspond(variants) {
-    fails :mismatch(named) and is_first_mismatch(named, variants)
-  }
-
+  claim succeeds == is_acceptable_for_floats(variants, tolerance)
   claim if fails problem { is_first_problem(problem, variants, tolerance) }
   claim if succeeds { result.size == variants.size }
   claim if succeeds {
@@ -62,7 +57,7 @@ pub fn convert_all(variants: [Outline], tolerance: F64) -> List<QuadraticOutline
       keeps_outline(variants[v], result[v])
         and can_blend(result[0], result[v])
         and has_right_lines(variants, result[v])
-        and passes_bound(variants[v], result[v], tolerance, :fractional)
+        and passes_checks(variants[v], result[v], tolerance, :fractional)
         and has_fewest_pieces(variants, result[v], tolerance, :fractional)
     }
   }
@@ -84,10 +79,10 @@ pub fn convert_all(variants: [Outline], tolerance: F64) -> List<QuadraticOutline
 
 // Converts an outline that has no other variants.
 pub fn convert(shape: Outline, tolerance: F64) -> QuadraticOutline fails Problem {
-  claim succeeds == (is_usable(tolerance) and suits_floats(shape, tolerance))
+  claim succeeds == (is_float_tolerance(tolerance) and suits_floats(shape, tolerance))
   claim if fails problem { is_first_problem(problem, [shape], tolerance) }
   claim if succeeds {
-    keeps_outline(shape, result) and passes_bound(shape, result, tolerance, :fractional)
+    keeps_outline(shape, result) and passes_checks(shape, result, tolerance, :fractional)
   }
 
   claim if succeeds { has_right_lines([shape], result) }
@@ -105,8 +100,8 @@ pub fn convert_to_truetype(
   tolerance: F64,
   is_reversed: Bool,
 ) -> List<TrueTypeOutline> fails TrueTypeProblem {
-  claim succeeds == is_acceptable(variants, tolerance)
-  claim if fails problem { is_first_refusal(problem, variants, tolerance) }
+  claim succeeds == is_acceptable_for_truetype(variants, tolerance)
+  claim if fails problem { is_first_truetype_problem(problem, variants, tolerance) }
   claim if succeeds {
     every v in 0..result.size { pairs_up(result[0], result[v]) }
   }
@@ -119,7 +114,7 @@ pub fn convert_to_truetype(
         and every v in 0..variants.size {
           keeps_outline(variants[v], outlines[v])
             and has_right_lines(variants, outlines[v])
-            and passes_bound(variants[v], outlines[v], tolerance, :whole)
+            and passes_checks(variants[v], outlines[v], tolerance, :whole)
             and has_fewest_pieces(variants, outlines[v], tolerance, :whole)
             and is_faithful(variants[v], outlines[v], tolerance, :whole)
         }

@@ -5,8 +5,8 @@ import ./fit { finest_tolerance }
 import ./outline { Contour, Outline, Point, Segment }
 import ./promises/places { curve_in }
 import ./promises/refusals {
-  contour_suits_floats, finest_for, has_modest_points, is_modest, is_usable, segment_suits_floats,
-  suits_floats,
+  contour_suits_floats, finest_for, has_points_within_1e300, is_acceptable_for_floats,
+  is_float_tolerance, is_within_1e300, segment_suits_floats, suits_floats,
 }
 
 // This leaves room for the sums and differences of points, which would overflow near 1e308.
@@ -23,10 +23,7 @@ pub type Problem =
 
 // Returns what's wrong with a request, if anything is.
 pub fn first_problem(variants: [Outline], tolerance: F64) -> Problem? {
-  claim (result is none)
-    == (is_usable(tolerance)
-      and all_correspond(variants)
-      and every variant in variants { suits_floats(variant, tolerance) })
+  claim (result is none) == is_acceptable_for_floats(variants, tolerance)
   claim if result is some(problem) { is_first_problem(problem, variants, tolerance) }
 
   if not (tolerance.is_finite() and tolerance > 0.0) { return :bad_tolerance(tolerance) }
@@ -95,7 +92,7 @@ pub Problem is Shown {
 
 // The request really has this problem, and has none that's due to be reported before it.
 pub spec fn is_first_problem(problem: Problem, variants: [Outline], tolerance: F64) -> Bool {
-  if not is_usable(tolerance) {
+  if not is_float_tolerance(tolerance) {
     return problem is :bad_tolerance(given) and identical(given, tolerance)
   }
 
@@ -112,10 +109,10 @@ pub spec fn is_first_problem(problem: Problem, variants: [Outline], tolerance: F
 }
 
 spec fn is_first_in_contour(problem: Problem, contour: Contour, s: Size, tolerance: F64) -> Bool {
-  if not is_modest(contour.start) { return s == 0 and problem is :bad_coordinate(_) }
+  if not is_within_1e300(contour.start) { return s == 0 and problem is :bad_coordinate(_) }
   segment = contour.segments.get(s) else return false
   if any earlier in 0..s { not segment_suits_floats(contour, earlier, tolerance) } { return false }
-  if not has_modest_points(segment) { return problem is :bad_coordinate(_) }
+  if not has_points_within_1e300(segment) { return problem is :bad_coordinate(_) }
   problem is :tolerance_too_fine(_, finest)
     and curve_in(contour, s) is some(curve)
     and identical(finest, finest_for(curve))

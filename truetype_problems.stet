@@ -4,8 +4,8 @@ import ./grid { highest, is_in_range, is_whole, lowest }
 import ./outline { Contour, Outline, Segment }
 import ./problems { Place }
 import ./promises/truetype_points {
-  contour_suits_grid, has_no_fraction, is_in_bounds, segment_suits_grid, stays_in_bounds,
-  suits_grid, suits_whole_units,
+  contour_suits_grid, has_no_fraction, has_points_within_grid_limits, is_acceptable_for_truetype,
+  is_truetype_tolerance, is_within_grid_limits, segment_suits_grid, suits_grid,
 }
 
 pub type TrueTypeProblem =
@@ -17,8 +17,8 @@ pub type TrueTypeProblem =
 
 // Returns what's wrong with a request, if anything is.
 pub fn first_problem(variants: [Outline], tolerance: F64) -> TrueTypeProblem? {
-  claim (result is none) == is_acceptable(variants, tolerance)
-  claim if result is some(problem) { is_first_refusal(problem, variants, tolerance) }
+  claim (result is none) == is_acceptable_for_truetype(variants, tolerance)
+  claim if result is some(problem) { is_first_truetype_problem(problem, variants, tolerance) }
 
   if not (tolerance.is_finite() and tolerance >= 1.0) { return :bad_tolerance(tolerance) }
   if first_mismatch(variants) is some(mismatch) { return :mismatch(mismatch) }
@@ -53,7 +53,7 @@ fn contour_problem(contour: Contour, variant: Size, index: Size) -> TrueTypeProb
 }
 
 fn has_points_in_range(segment: Segment) -> Bool {
-  claim result == stays_in_bounds(segment)
+  claim result == has_points_within_grid_limits(segment)
 
   match segment {
     :line(end) => is_in_range(end)
@@ -64,7 +64,7 @@ fn has_points_in_range(segment: Segment) -> Bool {
 
 // A cubic's handles are replaced, so they may be fractional.
 fn keeps_whole_points(segment: Segment) -> Bool {
-  claim (result and stays_in_bounds(segment)) == segment_suits_grid(segment)
+  claim (result and has_points_within_grid_limits(segment)) == segment_suits_grid(segment)
 
   match segment {
     :line(end) | :cubic(_, _, end) => is_whole(end)
@@ -84,19 +84,13 @@ pub TrueTypeProblem is Shown {
   }
 }
 
-pub spec fn is_acceptable(variants: [Outline], tolerance: F64) -> Bool {
-  suits_whole_units(tolerance)
-    and all_correspond(variants)
-    and every variant in variants { suits_grid(variant) }
-}
-
 // The request really has this problem, and has none that's due to be reported before it.
-pub spec fn is_first_refusal(
+pub spec fn is_first_truetype_problem(
   problem: TrueTypeProblem,
   variants: [Outline],
   tolerance: F64,
 ) -> Bool {
-  if not suits_whole_units(tolerance) {
+  if not is_truetype_tolerance(tolerance) {
     return problem is :bad_tolerance(given) and identical(given, tolerance)
   }
 
@@ -113,13 +107,13 @@ pub spec fn is_first_refusal(
 }
 
 spec fn is_first_in_contour(problem: TrueTypeProblem, contour: Contour, s: Size) -> Bool {
-  if not is_in_bounds(contour.start) { return s == 0 and problem is :out_of_range(_) }
+  if not is_within_grid_limits(contour.start) { return s == 0 and problem is :out_of_range(_) }
   if not has_no_fraction(contour.start) { return s == 0 and problem is :not_whole(_) }
   if s > contour.segments.size { return false }
   if any earlier in 0..s { not segment_suits_grid(contour.segments[earlier]) } { return false }
   segment =
     contour.segments.get(s) else return problem is :open_contour(_) and not contour.is_closed
-  if not stays_in_bounds(segment) { return problem is :out_of_range(_) }
+  if not has_points_within_grid_limits(segment) { return problem is :out_of_range(_) }
   problem is :not_whole(_) and not segment_suits_grid(segment)
 }
 

@@ -24,7 +24,7 @@ pub spec fn should_become_lines(variants: [Outline], c: Size, s: Size) -> Bool {
     curve_at(variant, c, s) is some(curve) and may_be_line(curve)
   })
     and (any variant in variants { edge_at(variant, c, s) is not none })
-    and (all_agree(variants, c, s, :direction) or all_agree(variants, c, s, :spacing))
+    and (edges_agree(variants, c, s, :direction) or edges_agree(variants, c, s, :spacing))
 }
 
 pub spec fn may_be_line(curve: Cubic) -> Bool {
@@ -40,7 +40,7 @@ pub spec fn edge_at(outline: Outline, c: Size, s: Size) -> Cubic? {
 pub spec type Aspect = direction | spacing
 
 // No variant's range lies beyond another's.
-pub spec fn all_agree(variants: [Outline], c: Size, s: Size, aspect: Aspect) -> Bool {
+pub spec fn edges_agree(variants: [Outline], c: Size, s: Size, aspect: Aspect) -> Bool {
   every one in variants {
     every other in variants {
       if edge_at(one, c, s) is some(a) and edge_at(other, c, s) is some(b) {

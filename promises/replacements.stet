@@ -10,9 +10,10 @@ import ./places { curve_at, is_single_point, segment_at }
 import ./tolerance { stays_close }
 import ./truetype_points { obeys_grid }
 
-// Every cubic is replaced by the handles for a count that passes the error bound, unless it's
-// straight or a single point, and has become a line.
-pub spec fn passes_bound(
+// Every cubic's replacement has passed the package's own checks. A line replaces one that's a
+// single point or is judged straight. A curve has passed those of the error, the directions and the
+// grid.
+pub spec fn passes_checks(
   before: Outline,
   after: QuadraticOutline,
   tolerance: F64,
@@ -38,7 +39,7 @@ pub spec fn is_fitted(handles: Handles, curve: Cubic, tolerance: F64, units: Uni
   identical(handles, Fit(curve, tolerance, units).handles(handles.size))
 }
 
-// What `passes_bound` means for the shapes, in terms that owe nothing to the package's own check.
+// What `passes_checks` means for the shapes, in terms that owe nothing to the package's own check.
 pub spec fn is_faithful(
   before: Outline,
   after: QuadraticOutline,

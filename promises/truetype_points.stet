@@ -1,4 +1,5 @@
 // What TrueType points promise, from which requests are accepted to how the points are listed.
+import ../correspondence { all_correspond }
 import ../cubic { Cubic }
 import ../outline {
   Contour, Handles, Outline, Point, QuadraticContour, QuadraticOutline, QuadraticSegment, Segment,
@@ -6,9 +7,15 @@ import ../outline {
 import ../textbook { unit_vector }
 import ../truetype { TrueTypeOutline, TrueTypePoint }
 
-pub spec fn suits_whole_units(tolerance: F64) -> Bool { 1.0 <= tolerance < F64.infinity() }
+pub spec fn is_acceptable_for_truetype(variants: [Outline], tolerance: F64) -> Bool {
+  is_truetype_tolerance(tolerance)
+    and all_correspond(variants)
+    and every variant in variants { suits_grid(variant) }
+}
 
-pub spec fn is_in_bounds(at: Point) -> Bool {
+pub spec fn is_truetype_tolerance(tolerance: F64) -> Bool { 1.0 <= tolerance < F64.infinity() }
+
+pub spec fn is_within_grid_limits(at: Point) -> Bool {
   -16384.0 <= at.x <= 16383.0 and -16384.0 <= at.y <= 16383.0
 }
 
@@ -16,7 +23,7 @@ pub spec fn has_no_fraction(at: Point) -> Bool {
   at.x.to_int() is some(x) and at.y.to_int() is some(y) and F64(x) == at.x and F64(y) == at.y
 }
 
-pub spec fn is_on_grid(at: Point) -> Bool { is_in_bounds(at) and has_no_fraction(at) }
+pub spec fn is_on_grid(at: Point) -> Bool { is_within_grid_limits(at) and has_no_fraction(at) }
 
 // Every contour is closed, every point is in range, and all but a cubic's handles are whole.
 pub spec fn suits_grid(outline: Outline) -> Bool {
@@ -33,17 +40,19 @@ pub spec fn segment_suits_grid(segment: Segment) -> Bool {
   match segment {
     :line(end) => is_on_grid(end)
     :quadratic(handles, end) => is_on_grid(end) and every handle in handles { is_on_grid(handle) }
-    :cubic(first, second, end) => is_in_bounds(first) and is_in_bounds(second) and is_on_grid(end)
+    :cubic(first, second, end) =>
+      is_within_grid_limits(first) and is_within_grid_limits(second) and is_on_grid(end)
   }
 }
 
-pub spec fn stays_in_bounds(segment: Segment) -> Bool {
+pub spec fn has_points_within_grid_limits(segment: Segment) -> Bool {
   match segment {
-    :line(end) => is_in_bounds(end)
+    :line(end) => is_within_grid_limits(end)
     :quadratic(handles, end) => {
-      is_in_bounds(end) and every handle in handles { is_in_bounds(handle) }
+      is_within_grid_limits(end) and every handle in handles { is_within_grid_limits(handle) }
     }
-    :cubic(first, second, end) => is_in_bounds(first) and is_in_bounds(second) and is_in_bounds(end)
+    :cubic(first, second, end) =>
+      is_within_grid_limits(first) and is_within_grid_limits(second) and is_within_grid_limits(end)
   }
 }
 

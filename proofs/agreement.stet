@@ -2,7 +2,7 @@
 part of conversion
 
 import ../outline { Point }
-import ../promises/lines { Aspect, all_agree, exceeds, range_of }
+import ../promises/lines { Aspect, edges_agree, exceeds, range_of }
 
 // The range runs from the highest of the edges' lows to the lowest of their highs.
 spec fn is_overlap_of(range: Range, variants: [Outline], c: Size, s: Size, aspect: Aspect) -> Bool {
@@ -18,5 +18,5 @@ spec fn is_overlap_of(range: Range, variants: [Outline], c: Size, s: Size, aspec
 
 proof fn overlap_is_agreement(range: Range, variants: [Outline], c: Size, s: Size, aspect: Aspect) {
   require is_overlap_of(range, variants, c, s, aspect)
-  claim range.has_any() == all_agree(variants, c, s, aspect)
+  claim range.has_any() == edges_agree(variants, c, s, aspect)
 }

@@ -4,7 +4,7 @@ import ../fit { Units, passing_keeps_directions, passing_obeys_grid, passing_pie
 import ../outline { Handles, Outline, QuadraticOutline }
 import ../promises/counts { is_enough }
 import ../promises/lines { is_judged_straight, stays_on_line }
-import ../promises/replacements { is_faithful, is_fitted, obeys_units, passes_bound }
+import ../promises/replacements { is_faithful, is_fitted, obeys_units, passes_checks }
 import ../promises/tolerance { is_close_at, is_ordinary, stays_close }
 import ../straight { straight_stays_on_line }
 import ../textbook { fits_in_box }
@@ -15,7 +15,7 @@ pub proof fn passing_is_faithful(
   tolerance: F64,
   units: Units,
 ) {
-  require passes_bound(before, after, tolerance, units)
+  require passes_checks(before, after, tolerance, units)
   claim is_faithful(before, after, tolerance, units)
 
   prove every curve: Cubic {

@@ -1,7 +1,7 @@
 // Why a count that passes in whole units has its handles on the grid, and keeps the directions.
 part of fit
 
-import ../promises/truetype_points { is_in_bounds, is_on_grid, keeps_end, obeys_grid }
+import ../promises/truetype_points { is_on_grid, is_within_grid_limits, keeps_end, obeys_grid }
 
 pub proof fn passing_obeys_grid(curve: Cubic, tolerance: F64, count: Count) {
   require fits_in_box(curve, 16384.0)
@@ -54,7 +54,7 @@ pub proof fn plain_rounding_is_tried(curve: Cubic, tolerance: F64, count: Count,
 
   spec plain = Fit(curve, tolerance).handles(count)[index]
   spec rounded = Point { x: plain.x.round_half_ceiling(), y: plain.y.round_half_ceiling() }
-  claim if is_in_bounds(rounded)
+  claim if is_within_grid_limits(rounded)
       and (index > 0 or rounded != curve.start)
       and (index < count - 1 or rounded != curve.end) {
     identical(Fit(curve, tolerance, :whole).handles(count)[index], rounded)
