@@ -2,7 +2,7 @@
 import ./cubic { Cubic }
 import ./outline { Point }
 import ./proofs/disk { disk_holds_hull, nudge }
-import ./textbook { fits_in_box, on_cubic, squared_gap }
+import ./textbook { on_cubic, points_within, squared_gap }
 
 part proofs/error_bound, proofs/no_false_alarm
 
@@ -14,12 +14,12 @@ const max_halvings = 24
 // rounding, which the caller has to allow for. A NaN or an overflow gives false.
 pub fn stays_within(a: Cubic, b: Cubic, limit: F64) -> Bool {
   // The ranges are those in which the prover can follow the rounding.
-  spec is_in_range = 1e-11 <= limit <= 1e10 and fits_in_box(b, 2e6 * limit)
-  claim if result and is_in_range { fits_in_box(a, 3e6 * limit) and are_close(a, b, limit) } by {
+  spec is_in_range = 1e-11 <= limit <= 1e10 and points_within(b, 2e6 * limit)
+  claim if result and is_in_range { points_within(a, 3e6 * limit) and are_close(a, b, limit) } by {
     scale_back(a, b, limit)
   }
 
-  claim if is_in_range and fits_in_box(a, 3e6 * limit) and are_well_within(a, b, limit) {
+  claim if is_in_range and points_within(a, 3e6 * limit) and are_well_within(a, b, limit) {
     result
   } by {
     scale_down(a, b, limit)
@@ -88,7 +88,7 @@ spec fn are_well_within(a: Cubic, b: Cubic, limit: F64) -> Bool {
 // The whole curve is in the unit disk, apart from a little rounding for each halving.
 spec fn is_near_unit_disk(curve: Cubic, halvings: Size) -> Bool {
   opaque
-  fits_in_box(curve, 8.0) and every t: F64 {
+  points_within(curve, 8.0) and every t: F64 {
     if 0.0 <= t <= 1.0 {
       on_cubic(curve, t).length_squared() <= squared_radius(halvings)
     }

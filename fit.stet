@@ -8,7 +8,7 @@ import ./error_bound { stays_within }
 import ./grid
 import ./outline { Handles, Point, joint, pieces }
 import ./promises/directions { is_ahead, lone_handle_slack }
-import ./textbook { extent_of, fits_in_box, heading_from, size_of }
+import ./textbook { extent_of, heading_from, points_within, size_of }
 
 part proofs/directions, proofs/tolerance, proofs/whole_units
 
@@ -62,7 +62,7 @@ pub fn Fit.new(curve: Cubic, tolerance: F64, units: Units = :fractional) -> Fit 
   // The limit leaves room for rounding inside the tolerance, and gives up no more than that.
   spec share = 64.0 * F64.epsilon()
   claim identical(result.error_limit, tolerance - share * tolerance - share * size_of(curve))
-  claim if 0.0 < tolerance < F64.infinity() and fits_in_box(curve, 1e300) {
+  claim if 0.0 < tolerance < F64.infinity() and points_within(curve, 1e300) {
     result.error_limit <= tolerance
   }
 

@@ -19,16 +19,17 @@ pub spec fn on_quadratic(start: Point, handle: Point, end: Point, t: F64) -> Poi
 // The square of the distance between two points, when it's measured in units of `unit`.
 pub spec fn squared_gap(a: Point, b: Point, unit: F64) -> F64 { ((a - b) / unit).length_squared() }
 
-// Neither coordinate is NaN or beyond `size`.
-pub spec fn is_in_box(point: Point, size: F64) -> Bool {
-  point.x.abs() <= size and point.y.abs() <= size
+// Neither coordinate is NaN or farther from 0 than `limit`.
+pub spec fn coordinates_within(point: Point, limit: F64) -> Bool {
+  point.x.abs() <= limit and point.y.abs() <= limit
 }
 
-pub spec fn fits_in_box(curve: Cubic, size: F64) -> Bool {
-  is_in_box(curve.start, size)
-    and is_in_box(curve.first_handle, size)
-    and is_in_box(curve.second_handle, size)
-    and is_in_box(curve.end, size)
+// The same holds of all four of a cubic's points.
+pub spec fn points_within(curve: Cubic, limit: F64) -> Bool {
+  coordinates_within(curve.start, limit)
+    and coordinates_within(curve.first_handle, limit)
+    and coordinates_within(curve.second_handle, limit)
+    and coordinates_within(curve.end, limit)
 }
 
 // The curve's largest coordinate, or the smallest normal float if that's larger.
@@ -47,8 +48,8 @@ pub spec fn extent_of(curve: Cubic) -> F64 {
 }
 
 spec fn largest_of(least: F64, curve: Cubic) -> F64 {
-  so_far = max(max(least, box_for(curve.start)), box_for(curve.first_handle))
-  max(max(so_far, box_for(curve.second_handle)), box_for(curve.end))
+  so_far = max(max(least, max_norm(curve.start)), max_norm(curve.first_handle))
+  max(max(so_far, max_norm(curve.second_handle)), max_norm(curve.end))
 }
 
 // The unit vector from an endpoint toward the first control point that isn't on it, or else zero.
@@ -60,17 +61,18 @@ pub spec fn heading_from(endpoint: Point, first: Point, second: Point, third: Po
 }
 
 pub spec fn unit_vector(offset: Point) -> Point {
-  scaled = offset / box_for(offset)
+  scaled = offset / max_norm(offset)
   scaled / scaled.length()
 }
 
-pub spec fn box_for(point: Point) -> F64 { max(point.x.abs(), point.y.abs()) }
+// The size of a point's larger coordinate.
+pub spec fn max_norm(point: Point) -> F64 { max(point.x.abs(), point.y.abs()) }
 
 // `unit_vector` has the same steps as the code, so this shows that they give what its name says.
 pub proof fn unit_vector_is_right(offset: Point) {
-  require is_in_box(offset, 1e20), box_for(offset) >= 1e-20
+  require coordinates_within(offset, 1e20), max_norm(offset) >= 1e-20
 
-  spec scaled = offset / box_for(offset)
+  spec scaled = offset / max_norm(offset)
   claim (unit_vector(offset).length_squared() - 1.0).abs() <= 1e-14
   claim unit_vector(offset).cross(scaled).abs() <= 1e-15 and unit_vector(offset).dot(offset) > 0.0
 

@@ -1,7 +1,7 @@
 // How handles in fractional units keep a cubic's end directions.
 import ../cubic { Cubic }
 import ../outline { Handles, Point }
-import ../textbook { box_for, extent_of, heading_from, size_of, unit_vector }
+import ../textbook { extent_of, heading_from, max_norm, size_of, unit_vector }
 import ./refusals { finest_for }
 
 // The first and last handles lie on the cubic's tangents.
@@ -25,7 +25,7 @@ pub spec fn keeps_directions(curve: Cubic, handles: Handles, tolerance: F64) -> 
 
 // How far a lone handle may turn the direction at an endpoint, if it's at this offset from there.
 pub spec fn lone_handle_slack(offset: Point, size: F64, extent: F64, tolerance: F64) -> F64 {
-  reach = max(box_for(offset), tolerance / 8.0)
+  reach = max(max_norm(offset), tolerance / 8.0)
   min(1e-9 + max(64.0 * F64.epsilon() * (size / extent), F64.epsilon() * (size / reach)), 0.03)
 }
 

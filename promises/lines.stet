@@ -2,7 +2,7 @@
 import ../cubic { Cubic }
 import ../outline { Outline, Point, QuadraticOutline }
 import ../straight { Range, is_straight }
-import ../textbook { fits_in_box, is_in_box, size_of }
+import ../textbook { coordinates_within, points_within, size_of }
 import ./places { curve_at, is_single_point }
 
 // A cubic has become a line exactly where all its variants should.
@@ -71,7 +71,7 @@ pub spec fn is_judged_straight(curve: Cubic) -> Bool {
 pub spec fn stays_on_line(curve: Cubic) -> Bool {
   opaque
   curve.start != curve.end
-    and if fits_in_box(curve, 1e20) and size_of(curve) >= 1e-20 {
+    and if points_within(curve, 1e20) and size_of(curve) >= 1e-20 {
       is_near_line(curve.first_handle, curve.start, curve.end, 7e-15 * size_of(curve))
         and is_near_line(curve.second_handle, curve.start, curve.end, 7e-15 * size_of(curve))
     }
@@ -83,5 +83,5 @@ pub spec fn is_near_line(at: Point, start: Point, end: Point, reach: F64) -> Boo
 }
 
 pub spec fn is_near_share(offset: Point, chord: Point, share: F64, reach: F64) -> Bool {
-  0.0 <= share <= 1.0 and is_in_box(offset - chord * share, reach)
+  0.0 <= share <= 1.0 and coordinates_within(offset - chord * share, reach)
 }

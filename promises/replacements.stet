@@ -2,7 +2,7 @@
 import ../cubic { Cubic }
 import ../fit { Fit, Units }
 import ../outline { Handles, Outline, QuadraticOutline }
-import ../textbook { fits_in_box }
+import ../textbook { points_within }
 import ./counts { is_enough }
 import ./directions { keeps_directions }
 import ./lines { may_be_line, stays_on_line }
@@ -64,6 +64,6 @@ pub spec fn is_faithful(
 pub spec fn obeys_units(curve: Cubic, handles: Handles, tolerance: F64, units: Units) -> Bool {
   match units {
     :fractional => keeps_directions(curve, handles, tolerance)
-    :whole => if fits_in_box(curve, 16384.0) { obeys_grid(curve, handles) }
+    :whole => if points_within(curve, 16384.0) { obeys_grid(curve, handles) }
   }
 }

@@ -1,11 +1,11 @@
 // How near a run of quadratic pieces is to the cubic that it replaces.
 import ../cubic { Cubic }
 import ../outline { Handles, Point }
-import ../textbook { fits_in_box, on_cubic, on_quadratic, squared_gap }
+import ../textbook { on_cubic, on_quadratic, points_within, squared_gap }
 
 // In these ranges the prover can show that rounding is small. Tests cover the rest.
 pub spec fn is_ordinary(curve: Cubic, tolerance: F64) -> Bool {
-  1e-10 <= tolerance <= 1e10 and fits_in_box(curve, 1e6 * tolerance)
+  1e-10 <= tolerance <= 1e10 and points_within(curve, 1e6 * tolerance)
 }
 
 pub spec fn stays_close(curve: Cubic, handles: Handles, tolerance: F64) -> Bool {

@@ -4,7 +4,7 @@
 part of straight
 
 import ../promises/lines { is_near_line, is_near_share }
-import ../textbook { box_for, fits_in_box, is_in_box, size_of }
+import ../textbook { coordinates_within, max_norm, points_within, size_of }
 
 // The shorter one's chord is a multiple of the longer one's, and not a negative one.
 pub proof fn same_direction_is_parallel(longer: Cubic, shorter: Cubic, size: F64) {
@@ -12,7 +12,7 @@ pub proof fn same_direction_is_parallel(longer: Cubic, shorter: Cubic, size: F64
   require directions(longer).overlap(directions(shorter)).has_any()
 
   spec (p, q) = (chord_of(longer), chord_of(shorter))
-  claim is_near_share(q, p, box_for(q) / box_for(p), 1.25e-14 * size)
+  claim is_near_share(q, p, max_norm(q) / max_norm(p), 1.25e-14 * size)
 
   edge_is_bounded(longer, size)
   edge_is_bounded(shorter, size)
@@ -44,11 +44,11 @@ pub proof fn same_spacing_is_alike(longer: Cubic, shorter: Cubic, size: F64) {
 spec fn are_edges(longer: Cubic, shorter: Cubic, size: F64) -> Bool {
   is_edge(longer, size)
     and is_edge(shorter, size)
-    and box_for(chord_of(shorter)) <= box_for(chord_of(longer))
+    and max_norm(chord_of(shorter)) <= max_norm(chord_of(longer))
 }
 
 spec fn is_edge(curve: Cubic, size: F64) -> Bool {
-  is_straight(curve) and fits_in_box(curve, size) and size_of(curve) >= 1e-20 and size <= 1e20
+  is_straight(curve) and points_within(curve, size) and size_of(curve) >= 1e-20 and size <= 1e20
 }
 
 spec fn chord_of(curve: Cubic) -> Point { curve.end - curve.start }
@@ -62,9 +62,9 @@ spec fn are_alike(p: Point, longer: Cubic, q: Point, shorter: Cubic, size: F64) 
 spec fn is_bounded(curve: Cubic, size: F64) -> Bool {
   1e-20 <= largest_coordinate(curve) <= size <= 1e20
     and largest_coordinate(curve) == size_of(curve)
-    and is_in_box(curve.start, size)
-    and is_in_box(chord_of(curve), 2.01 * size)
-    and magnitude(chord_of(curve)) == box_for(chord_of(curve))
+    and coordinates_within(curve.start, size)
+    and coordinates_within(chord_of(curve), 2.01 * size)
+    and magnitude(chord_of(curve)) == max_norm(chord_of(curve))
     and magnitude(chord_of(curve)) > 0.0
 }
 
@@ -78,8 +78,8 @@ proof fn edge_is_bounded(curve: Cubic, size: F64) {
 }
 
 proof fn slope_is_bounded(chord: Point) {
-  require is_in_box(chord, 1e21), magnitude(chord) > 0.0
-  claim is_in_box(slope(chord), 1.0)
+  require coordinates_within(chord, 1e21), magnitude(chord) > 0.0
+  claim coordinates_within(slope(chord), 1.0)
 }
 
 proof fn difference_is_bounded(a: F64, b: F64, size: F64) {
@@ -108,8 +108,10 @@ proof fn handles_are_alike(p: Point, longer: Cubic, q: Point, shorter: Cubic, si
   spec (p_length, q_length) = (magnitude(p_chord), magnitude(q_chord))
 
   require is_bounded(longer, size), is_bounded(shorter, size), q_length <= p_length
-  require is_in_box(p, size), is_near_line(p, longer.start, longer.end, 7e-15 * size_of(longer))
-  require is_in_box(q, size), is_near_line(q, shorter.start, shorter.end, 7e-15 * size_of(shorter))
+  require coordinates_within(p, size),
+    is_near_line(p, longer.start, longer.end, 7e-15 * size_of(longer))
+  require coordinates_within(q, size),
+    is_near_line(q, shorter.start, shorter.end, 7e-15 * size_of(shorter))
   require could_be_equal(p_share, p_size, p_length, q_share, q_size, q_length)
 
   claim are_alike(p, longer, q, shorter, size)
@@ -177,12 +179,12 @@ proof fn measured_share_is_near(at: Point, start: Point, end: Point, own_size: F
   spec (offset, chord) = (at - start, end - start)
 
   require 1e-20 <= own_size <= size <= 1e20,
-    is_in_box(at, size),
-    is_in_box(start, size),
-    is_in_box(chord, 2.01 * size)
+    coordinates_within(at, size),
+    coordinates_within(start, size),
+    coordinates_within(chord, 2.01 * size)
   require is_near_line(at, start, end, 7e-15 * own_size)
 
-  claim is_in_box(offset, 2.01 * size)
+  claim coordinates_within(offset, 2.01 * size)
   claim is_near_share(offset, chord, share_along(offset, chord), 1.9e-14 * size)
 
   prove 7e-15 * own_size <= 7e-15 * size
@@ -196,7 +198,9 @@ proof fn measured_share_is_near(at: Point, start: Point, end: Point, own_size: F
 }
 
 proof fn near_share_is_measured(offset: Point, chord: Point, share: F64, size: F64) {
-  require 1e-20 <= size <= 1e20, is_in_box(offset, 2.01 * size), is_in_box(chord, 2.01 * size)
+  require 1e-20 <= size <= 1e20,
+    coordinates_within(offset, 2.01 * size),
+    coordinates_within(chord, 2.01 * size)
   require is_near_share(offset, chord, share, 7e-15 * size)
   claim is_near_share(offset, chord, share_along(offset, chord), 1.9e-14 * size)
 

@@ -1,16 +1,17 @@
 // Lemmas about points in a disk around the origin. In each, `r` is the square of its radius.
 import ../cubic { Cubic }
 import ../outline { Point }
-import ../textbook { fits_in_box, is_in_box, on_cubic }
+import ../textbook { coordinates_within, on_cubic, points_within }
 
 // A point that moves a little needs only a slightly larger disk.
 pub proof fn nudge(from: Point, to: Point, r: F64, step: F64) {
   require 0.5 <= r <= 1.1, 1e-12 <= step <= 1e-3
-  require from.length_squared() <= r, is_in_box(to - from, step) or is_in_box(from - to, step)
+  require from.length_squared() <= r,
+    coordinates_within(to - from, step) or coordinates_within(from - to, step)
   claim to.length_squared() <= r + 10.0 * step
 
-  prove is_in_box(from, 1.1)
-  prove is_in_box(to, 1.2)
+  prove coordinates_within(from, 1.1)
+  prove coordinates_within(to, 1.2)
 
   nudge_square(from.x, to.x, 1.01 * step)
   nudge_square(from.y, to.y, 1.01 * step)
@@ -32,8 +33,8 @@ pub proof fn disk_holds_hull(curve: Cubic, t: F64) {
   b = curve.first_handle.mix(curve.second_handle, t)
   c = curve.second_handle.mix(curve.end, t)
   (before, after) = (a.mix(b, t), b.mix(c, t))
-  prove fits_in_box(curve, 2.0)
-  prove is_in_box(on_cubic(curve, t) - before.mix(after, t), 1e-12)
+  prove points_within(curve, 2.0)
+  prove coordinates_within(on_cubic(curve, t) - before.mix(after, t), 1e-12)
   disk_is_convex(curve.start, curve.first_handle, t, 1.0)
   disk_is_convex(curve.first_handle, curve.second_handle, t, 1.0)
   disk_is_convex(curve.second_handle, curve.end, t, 1.0)
@@ -49,7 +50,7 @@ proof fn disk_is_convex(a: Point, b: Point, t: F64, r: F64) {
 
   average = (1.0 - t) * a.length_squared() + t * b.length_squared()
   sag = t * (1.0 - t) * (a - b).length_squared()
-  prove is_in_box(a, 2.0) and is_in_box(b, 2.0)
+  prove coordinates_within(a, 2.0) and coordinates_within(b, 2.0)
 
   // Between two points, the squared length sags below the average of theirs.
   prove (a.mix(b, t).length_squared() + sag - average).abs() <= 1e-13

@@ -7,7 +7,7 @@ import ../promises/lines { is_judged_straight, stays_on_line }
 import ../promises/replacements { is_faithful, is_fitted, obeys_units, passes_checks }
 import ../promises/tolerance { is_close_at, is_ordinary, stays_close }
 import ../straight { straight_stays_on_line }
-import ../textbook { fits_in_box }
+import ../textbook { points_within }
 
 pub proof fn passing_is_faithful(
   before: Outline,
@@ -35,7 +35,7 @@ pub proof fn passing_is_faithful(
     passing_stays_close(curve, handles, tolerance, units)
     match units {
       :fractional => passing_keeps_directions(curve, tolerance, handles.size)
-      :whole => if fits_in_box(curve, 16384.0) {
+      :whole => if points_within(curve, 16384.0) {
         passing_obeys_grid(curve, tolerance, handles.size)
       }
     }

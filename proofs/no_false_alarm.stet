@@ -4,7 +4,9 @@ part of error_bound
 
 spec fn is_bound_to_pass(curve: Cubic, halvings: Size) -> Bool {
   opaque
-  fits_in_box(curve, 8.0) and is_well_inside(curve, halvings) and is_flat(curve, max_bend(halvings))
+  points_within(curve, 8.0)
+    and is_well_inside(curve, halvings)
+    and is_flat(curve, max_bend(halvings))
 }
 
 spec fn is_well_inside(curve: Cubic, halvings: Size) -> Bool {
@@ -19,7 +21,7 @@ spec fn is_well_inside(curve: Cubic, halvings: Size) -> Bool {
 spec fn inner_squared_radius(halvings: Size) -> F64 { 1.0 - 5e-7 - 2e-9 * F64(halvings) }
 
 spec fn is_flat(curve: Cubic, most: F64) -> Bool {
-  is_in_box(first_bend(curve), most) and is_in_box(second_bend(curve), most)
+  coordinates_within(first_bend(curve), most) and coordinates_within(second_bend(curve), most)
 }
 
 spec fn first_bend(curve: Cubic) -> Point {
@@ -38,7 +40,7 @@ spec fn max_bend(halvings: Size) -> F64 {
 }
 
 proof fn scale_down(a: Cubic, b: Cubic, limit: F64) {
-  require 1e-11 <= limit <= 1e10, fits_in_box(a, 3e6 * limit), fits_in_box(b, 2e6 * limit)
+  require 1e-11 <= limit <= 1e10, points_within(a, 3e6 * limit), points_within(b, 2e6 * limit)
   require are_well_within(a, b, limit)
   claim is_bound_to_pass(difference(a, b, limit), max_halvings)
 
@@ -52,30 +54,32 @@ proof fn scale_down(a: Cubic, b: Cubic, limit: F64) {
     nudge((on_cubic(a, t) - on_cubic(b, t)) / limit, on_cubic(curve, t), 0.999_996, 3e-7)
   }
 
-  offset_is_in_box(a.start, b.start, limit)
-  offset_is_in_box(a.first_handle, b.first_handle, limit)
-  offset_is_in_box(a.second_handle, b.second_handle, limit)
-  offset_is_in_box(a.end, b.end, limit)
+  offset_is_bounded(a.start, b.start, limit)
+  offset_is_bounded(a.first_handle, b.first_handle, limit)
+  offset_is_bounded(a.second_handle, b.second_handle, limit)
+  offset_is_bounded(a.end, b.end, limit)
   inside_limits_points(curve, max_halvings)
 
-  // There are enough halvings to flatten any curve that fits in that box.
+  // There are enough halvings to flatten any curve whose points are within 8.
   prove max_bend(max_halvings) == 40.0
-  box_limits_bend(curve)
+  bound_limits_bend(curve)
 }
 
-proof fn offset_is_in_box(a: Point, b: Point, limit: F64) {
-  require 1e-11 <= limit <= 1e10, is_in_box(a, 3e6 * limit), is_in_box(b, 2e6 * limit)
-  claim is_in_box((a - b) / limit, 1e7)
+proof fn offset_is_bounded(a: Point, b: Point, limit: F64) {
+  require 1e-11 <= limit <= 1e10,
+    coordinates_within(a, 3e6 * limit),
+    coordinates_within(b, 2e6 * limit)
+  claim coordinates_within((a - b) / limit, 1e7)
 }
 
-proof fn box_limits_bend(curve: Cubic) {
-  require fits_in_box(curve, 8.0)
+proof fn bound_limits_bend(curve: Cubic) {
+  require points_within(curve, 8.0)
   claim is_flat(curve, 40.0)
 }
 
-proof fn box_limits_halves(curve: Cubic) {
-  require fits_in_box(curve, 8.0)
-  claim fits_in_box(curve.halves().0, 1e7) and fits_in_box(curve.halves().1, 1e7)
+proof fn bound_limits_halves(curve: Cubic) {
+  require points_within(curve, 8.0)
+  claim points_within(curve.halves().0, 1e7) and points_within(curve.halves().1, 1e7)
 }
 
 // Such a curve isn't turned down, and either passes or has two halves like itself.
@@ -98,7 +102,7 @@ proof fn gets_through_step(curve: Cubic, halvings: Size) {
       flat_handles_are_inside(curve)
     } else {
       halves_are_inside(curve, halvings)
-      box_limits_halves(curve)
+      bound_limits_halves(curve)
       inside_limits_points(curve.halves().0, halvings - 1)
       inside_limits_points(curve.halves().1, halvings - 1)
       halves_are_flatter(curve, max_bend(halvings - 1))
@@ -107,8 +111,8 @@ proof fn gets_through_step(curve: Cubic, halvings: Size) {
 }
 
 proof fn inside_limits_points(curve: Cubic, halvings: Size) {
-  require halvings <= max_halvings, fits_in_box(curve, 1e7), is_well_inside(curve, halvings)
-  claim is_in_unit_disk(curve.start) and is_in_unit_disk(curve.end) and fits_in_box(curve, 8.0)
+  require halvings <= max_halvings, points_within(curve, 1e7), is_well_inside(curve, halvings)
+  claim is_in_unit_disk(curve.start) and is_in_unit_disk(curve.end) and points_within(curve, 8.0)
 
   prove 0.5 <= inner_squared_radius(halvings) <= 1.0 - 5e-7
 
@@ -119,13 +123,13 @@ proof fn inside_limits_points(curve: Cubic, halvings: Size) {
 }
 
 proof fn curve_traces_ends(curve: Cubic) {
-  require fits_in_box(curve, 1e7)
-  claim is_in_box(curve.start - on_cubic(curve, 0.0), 4e-8)
-  claim is_in_box(curve.end - on_cubic(curve, 1.0), 4e-8)
+  require points_within(curve, 1e7)
+  claim coordinates_within(curve.start - on_cubic(curve, 0.0), 4e-8)
+  claim coordinates_within(curve.end - on_cubic(curve, 1.0), 4e-8)
 }
 
 proof fn flat_handles_are_inside(curve: Cubic) {
-  require fits_in_box(curve, 8.0), is_well_inside(curve, 0), is_flat(curve, 1e-9)
+  require points_within(curve, 8.0), is_well_inside(curve, 0), is_flat(curve, 1e-9)
   claim is_in_unit_disk(curve.first_handle) and is_in_unit_disk(curve.second_handle)
 
   // The handles differ from the points at a third and two thirds by a mix of the two bends.
@@ -138,13 +142,15 @@ proof fn flat_handles_are_inside(curve: Cubic) {
 }
 
 proof fn mix_is_small(offset: Point, a: Point, b: Point) {
-  require is_in_box(a, 1e-9), is_in_box(b, 1e-9), is_in_box(offset, 100.0)
-  require is_in_box(offset + (a * 8.0 + b) / 27.0, 1e-11)
-  claim is_in_box(offset, 1e-9)
+  require coordinates_within(a, 1e-9),
+    coordinates_within(b, 1e-9),
+    coordinates_within(offset, 100.0)
+  require coordinates_within(offset + (a * 8.0 + b) / 27.0, 1e-11)
+  claim coordinates_within(offset, 1e-9)
 }
 
 proof fn halves_are_inside(curve: Cubic, halvings: Size) {
-  require 1 <= halvings <= max_halvings, fits_in_box(curve, 8.0), is_well_inside(curve, halvings)
+  require 1 <= halvings <= max_halvings, points_within(curve, 8.0), is_well_inside(curve, halvings)
 
   spec first = curve.halves().0
   spec second = curve.halves().1
@@ -164,13 +170,13 @@ proof fn halves_are_inside(curve: Cubic, halvings: Size) {
 }
 
 proof fn curve_traces_halves(curve: Cubic, t: F64) {
-  require 0.0 <= t <= 1.0, fits_in_box(curve, 8.0)
-  claim is_in_box(on_cubic(curve.halves().0, t) - on_cubic(curve, 0.5 * t), 1e-10)
-  claim is_in_box(on_cubic(curve.halves().1, t) - on_cubic(curve, 0.5 + 0.5 * t), 1e-10)
+  require 0.0 <= t <= 1.0, points_within(curve, 8.0)
+  claim coordinates_within(on_cubic(curve.halves().0, t) - on_cubic(curve, 0.5 * t), 1e-10)
+  claim coordinates_within(on_cubic(curve.halves().1, t) - on_cubic(curve, 0.5 + 0.5 * t), 1e-10)
 }
 
 proof fn halves_are_flatter(curve: Cubic, most: F64) {
-  require 1e-9 <= most <= 40.0, fits_in_box(curve, 8.0), is_flat(curve, 3.0 * most)
+  require 1e-9 <= most <= 40.0, points_within(curve, 8.0), is_flat(curve, 3.0 * most)
   claim is_flat(curve.halves().0, most) and is_flat(curve.halves().1, most)
 
   (first, second) = (first_bend(curve), second_bend(curve))
@@ -181,7 +187,7 @@ proof fn halves_are_flatter(curve: Cubic, most: F64) {
 }
 
 proof fn eighth_is_small(bend: Point, a: Point, b: Point, most: F64) {
-  require 1e-9 <= most <= 40.0, is_in_box(a, 3.0 * most), is_in_box(b, 3.0 * most)
-  require is_in_box(bend, 1e3), is_in_box(bend - (a + b) / 8.0, 1e-11)
-  claim is_in_box(bend, most)
+  require 1e-9 <= most <= 40.0, coordinates_within(a, 3.0 * most), coordinates_within(b, 3.0 * most)
+  require coordinates_within(bend, 1e3), coordinates_within(bend - (a + b) / 8.0, 1e-11)
+  claim coordinates_within(bend, most)
 }

@@ -8,7 +8,7 @@ pub proof fn straight_stays_on_line(curve: Cubic) {
   require is_straight(curve)
   claim stays_on_line(curve)
 
-  if fits_in_box(curve, 1e20) and size_of(curve) >= 1e-20 {
+  if points_within(curve, 1e20) and size_of(curve) >= 1e-20 {
     size_bounds_points(curve)
 
     // The argument is the same for both handles.
@@ -18,20 +18,22 @@ pub proof fn straight_stays_on_line(curve: Cubic) {
 }
 
 proof fn size_bounds_points(curve: Cubic) {
-  require fits_in_box(curve, 1e20), size_of(curve) >= 1e-20
+  require points_within(curve, 1e20), size_of(curve) >= 1e-20
   claim identical(largest_coordinate(curve), size_of(curve))
-  claim size_of(curve) <= 1e20 and fits_in_box(curve, size_of(curve))
+  claim size_of(curve) <= 1e20 and points_within(curve, size_of(curve))
 }
 
 proof fn between_is_near(handle: Point, start: Point, end: Point, size: F64) {
   require 1e-20 <= size <= 1e20
-  require is_in_box(handle, size), is_in_box(start, size), is_in_box(end, size)
+  require coordinates_within(handle, size),
+    coordinates_within(start, size),
+    coordinates_within(end, size)
   require lies_between(handle / size, start / size, end / size)
   claim is_near_line(handle, start, end, 7e-15 * size)
 
   (offset, chord) = (handle / size - start / size, end / size - start / size)
   share = share_along(offset, chord)
-  prove is_in_box(offset, 2.1) and is_in_box(chord, 2.1)
+  prove coordinates_within(offset, 2.1) and coordinates_within(chord, 2.1)
   share_is_in_range(offset, chord)
   scale_gap(handle.x, start.x, end.x, share, size)
   scale_gap(handle.y, start.y, end.y, share, size)
@@ -39,7 +41,7 @@ proof fn between_is_near(handle: Point, start: Point, end: Point, size: F64) {
 }
 
 proof fn share_is_in_range(offset: Point, chord: Point) {
-  require is_in_box(offset, 1e30), is_in_box(chord, 1e30)
+  require coordinates_within(offset, 1e30), coordinates_within(chord, 1e30)
   claim 0.0 <= share_along(offset, chord) <= 1.0
 }
 
@@ -53,7 +55,7 @@ proof fn scale_gap(at: F64, start: F64, end: F64, share: F64, size: F64) {
 // The commonest straight edges are always found: those with their handles on their ends, and those
 // along an axis.
 pub proof fn plain_edges_are_straight(curve: Cubic) {
-  require fits_in_box(curve, 1e50), curve.start != curve.end
+  require points_within(curve, 1e50), curve.start != curve.end
   require is_plainly_between(curve.first_handle, curve.start, curve.end)
   require is_plainly_between(curve.second_handle, curve.start, curve.end)
   claim is_straight(curve)
@@ -76,9 +78,14 @@ spec fn is_plainly_between(at: Point, start: Point, end: Point) -> Bool {
 }
 
 proof fn scaling_keeps_between(at: Point, start: Point, end: Point, size: F64) {
-  require 0.0 < size <= 1e50, is_in_box(at, size), is_in_box(start, size), is_in_box(end, size)
+  require 0.0 < size <= 1e50,
+    coordinates_within(at, size),
+    coordinates_within(start, size),
+    coordinates_within(end, size)
   require is_plainly_between(at, start, end)
-  claim is_in_box(at / size, 1.0) and is_in_box(start / size, 1.0) and is_in_box(end / size, 1.0)
+  claim coordinates_within(at / size, 1.0)
+    and coordinates_within(start / size, 1.0)
+    and coordinates_within(end / size, 1.0)
   claim is_plainly_between(at / size, start / size, end / size)
 
   scaling_keeps_order(at.x, start.x, size)
@@ -103,7 +110,9 @@ proof fn quotients_rise(a: F64, b: F64, size: F64) {
 }
 
 proof fn plainly_lies_between(handle: Point, start: Point, end: Point) {
-  require is_in_box(handle, 1.0), is_in_box(start, 1.0), is_in_box(end, 1.0)
+  require coordinates_within(handle, 1.0),
+    coordinates_within(start, 1.0),
+    coordinates_within(end, 1.0)
   require is_plainly_between(handle, start, end)
   claim lies_between(handle, start, end)
 
@@ -122,7 +131,7 @@ proof fn plainly_lies_between(handle: Point, start: Point, end: Point) {
 }
 
 proof fn end_is_share(offset: Point, chord: Point) {
-  require is_in_box(chord, 2.0), offset == Point.zero() or offset == chord
+  require coordinates_within(chord, 2.0), offset == Point.zero() or offset == chord
   claim magnitude(offset - chord * share_along(offset, chord)) <= allowance
 }
 

@@ -4,7 +4,7 @@ part of fit
 import ../promises/truetype_points { is_on_grid, is_within_grid_limits, keeps_end, obeys_grid }
 
 pub proof fn passing_obeys_grid(curve: Cubic, tolerance: F64, count: Count) {
-  require fits_in_box(curve, 16384.0)
+  require points_within(curve, 16384.0)
   require every index in 0..count { Fit(curve, tolerance, :whole).piece_passes(count, index) }
   claim obeys_grid(curve, Fit(curve, tolerance, :whole).handles(count))
 
@@ -25,7 +25,7 @@ pub proof fn passing_obeys_grid(curve: Cubic, tolerance: F64, count: Count) {
 }
 
 proof fn no_extent_is_point(curve: Cubic) {
-  require fits_in_box(curve, 16384.0), extent_of(curve) == 0.0
+  require points_within(curve, 16384.0), extent_of(curve) == 0.0
   claim curve.first_handle == curve.start
     and curve.second_handle == curve.start
     and curve.end == curve.start
@@ -38,11 +38,11 @@ proof fn heading_keeps_end(
   second: Point,
   third: Point,
 ) {
-  require is_in_box(handle, 16384.0),
-    is_in_box(endpoint, 16384.0),
-    is_in_box(first, 16384.0),
-    is_in_box(second, 16384.0),
-    is_in_box(third, 16384.0)
+  require coordinates_within(handle, 16384.0),
+    coordinates_within(endpoint, 16384.0),
+    coordinates_within(first, 16384.0),
+    coordinates_within(second, 16384.0),
+    coordinates_within(third, 16384.0)
   require grid.keeps_heading(endpoint, heading_from(endpoint, first, second, third), handle)
   claim keeps_end(handle, endpoint, first, second, third)
 }
