@@ -5,13 +5,11 @@ import ./fit { Fit, Units }
 import ./outline { Contour, Outline, QuadraticContour, QuadraticOutline, QuadraticSegment }
 import ./piece_count { smallest_count }
 import ./promises/counts { has_fewest_pieces, is_enough, is_too_few }
-import ./promises/lines { edge_at, has_right_lines, may_be_line, should_become_lines }
+import ./promises/lines { has_right_lines, may_be_line, should_become_lines }
 import ./promises/places { curve_at, curve_in }
 import ./promises/replacements { is_fitted, passes_checks }
 import ./promises/structure { can_blend, keeps_contour, keeps_outline, keeps_segment }
-import ./straight { Range, is_straight }
-
-part proofs/agreement
+import ./straight { become_lines }
 
 pub fn convert(variants: [Outline], tolerance: F64, units: Units) -> List<QuadraticOutline> {
   proved require all_correspond(variants)
@@ -92,49 +90,6 @@ fn shared_count(
   }
 
   smallest_count(fits)
-}
-
-// Whether the segments at one place are cubics that are straight, and stay so in every blend.
-fn become_lines(variants: [Outline], contour: Size, segment: Size) -> Bool {
-  proved require every variant in variants {
-    contour < variant.contours.size and segment < variant.contours[contour].segments.size
-  }
-
-  claim result == should_become_lines(variants, contour, segment)
-  claim if result {
-    every variant in variants {
-      curve_at(variant, contour, segment) is some(curve) and may_be_line(curve)
-    }
-  }
-
-  // Comparing each variant with just the first wouldn't do, since a very short edge can agree with
-  // two that don't agree together.
-  var directions = Range.everything(), spacings = Range.everything(), has_edge = false
-  for v, variant in variants {
-    invariant every done in variants[..v] {
-      curve_at(done, contour, segment) is some(curve) and may_be_line(curve)
-    }
-
-    invariant has_edge == any done in variants[..v] { edge_at(done, contour, segment) is not none }
-    invariant is_overlap_of(directions, variants[..v], contour, segment, :direction)
-    invariant is_overlap_of(spacings, variants[..v], contour, segment, :spacing)
-
-    curve = Cubic.of_segment(variant.contours[contour], segment) else return false
-
-    // An edge that has collapsed agrees with any direction and any spacing.
-    if curve.is_point() { continue }
-
-    // A line can't be blended with a curve, so one variant that bends keeps them all curves.
-    if not is_straight(curve) { return false }
-    directions = directions.overlap(straight.directions(curve))
-    spacings = spacings.overlap(straight.spacings(curve))
-    has_edge = true
-  }
-
-  // In each respect, something is left of the ranges exactly if every two of them overlap.
-  proof overlap_is_agreement(directions, variants, contour, segment, :direction)
-  proof overlap_is_agreement(spacings, variants, contour, segment, :spacing)
-  has_edge and (directions.has_any() or spacings.has_any())
 }
 
 fn convert_outline(

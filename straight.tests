@@ -91,8 +91,13 @@ test "a handle is on the line within 1e-15 of the size, and off it beyond 1e-14"
   }
 }
 
-fn share_a_direction(a: Cubic, b: Cubic) -> Bool { directions(a).overlap(directions(b)).has_any() }
-fn share_a_spacing(a: Cubic, b: Cubic) -> Bool { spacings(a).overlap(spacings(b)).has_any() }
+fn share_a_direction(a: Cubic, b: Cubic) -> Bool {
+  Measurements.of(a).overlap(Measurements.of(b)).has_direction()
+}
+
+fn share_a_spacing(a: Cubic, b: Cubic) -> Bool {
+  Measurements.of(a).overlap(Measurements.of(b)).has_spacing()
+}
 
 test "the least difference in direction or spacing that TrueType's grid can hold counts" {
   // The two directions differ by 5e-10 radians, and the two spacings by 9e-10.

@@ -1,7 +1,7 @@
 // Which cubics become lines, and how near those lines are to them.
 import ../cubic { Cubic }
 import ../outline { Outline, Point, QuadraticOutline }
-import ../straight { Range, is_straight }
+import ../straight { are_judged_to_agree, is_judged_straight }
 import ../textbook { coordinates_within, points_within, size_of }
 import ./places { curve_at, is_single_point }
 
@@ -39,31 +39,15 @@ pub spec fn edge_at(outline: Outline, c: Size, s: Size) -> Cubic? {
 
 pub spec type Aspect = direction | spacing
 
-// No variant's range lies beyond another's.
+// Every two variants agree in one respect, leaving out those that are single points.
 pub spec fn edges_agree(variants: [Outline], c: Size, s: Size, aspect: Aspect) -> Bool {
   every one in variants {
     every other in variants {
       if edge_at(one, c, s) is some(a) and edge_at(other, c, s) is some(b) {
-        not exceeds(range_of(a, aspect).low, range_of(b, aspect).high)
+        are_judged_to_agree(a, b, aspect)
       }
     }
   }
-}
-
-pub spec fn range_of(curve: Cubic, aspect: Aspect) -> Range {
-  opaque
-  match aspect {
-    :direction => straight.directions(curve)
-    :spacing => straight.spacings(curve)
-  }
-}
-
-pub spec fn exceeds(a: Point, b: Point) -> Bool { a.x > b.x or a.y > b.y }
-
-// proofs/straight.stet shows what this judgment means.
-pub spec fn is_judged_straight(curve: Cubic) -> Bool {
-  opaque
-  is_straight(curve)
 }
 
 // The cubic has no bend or overshoot that the line between its ends would lose. Its handles are

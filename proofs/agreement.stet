@@ -1,22 +1,35 @@
 // Why one pass over the variants is as good as comparing every two of them.
-part of conversion
+part of straight
 
-import ../outline { Point }
-import ../promises/lines { Aspect, edges_agree, exceeds, range_of }
+import ../promises/lines { edges_agree }
 
-// The range runs from the highest of the edges' lows to the lowest of their highs.
-spec fn is_overlap_of(range: Range, variants: [Outline], c: Size, s: Size, aspect: Aspect) -> Bool {
-  range.low == range.low and range.high == range.high and every at: Point {
-    exceeds(range.low, at) == (any variant in variants {
-      edge_at(variant, c, s) is some(edge) and exceeds(range_of(edge, aspect).low, at)
+spec fn is_shared_by(shared: Measurements, variants: [Outline], c: Size, s: Size) -> Bool {
+  is_overlap_of(shared.direction_x, variants, c, s, :direction_x)
+    and is_overlap_of(shared.direction_y, variants, c, s, :direction_y)
+    and is_overlap_of(shared.first_fraction, variants, c, s, :first_fraction)
+    and is_overlap_of(shared.second_fraction, variants, c, s, :second_fraction)
+}
+
+// The interval runs from the highest of the edges' lows to the lowest of their highs.
+spec fn is_overlap_of(
+  shared: Interval,
+  variants: [Outline],
+  c: Size,
+  s: Size,
+  measure: Measure,
+) -> Bool {
+  not shared.low.is_nan() and not shared.high.is_nan() and every at: F64 {
+    (shared.low > at) == (any variant in variants {
+      edge_at(variant, c, s) is some(edge) and interval_of(edge, measure).low > at
     })
-      and exceeds(at, range.high) == (any variant in variants {
-        edge_at(variant, c, s) is some(edge) and exceeds(at, range_of(edge, aspect).high)
+      and (at > shared.high) == (any variant in variants {
+        edge_at(variant, c, s) is some(edge) and at > interval_of(edge, measure).high
       })
   }
 }
 
-proof fn overlap_is_agreement(range: Range, variants: [Outline], c: Size, s: Size, aspect: Aspect) {
-  require is_overlap_of(range, variants, c, s, aspect)
-  claim range.has_any() == edges_agree(variants, c, s, aspect)
+proof fn overlap_is_agreement(shared: Measurements, variants: [Outline], c: Size, s: Size) {
+  require is_shared_by(shared, variants, c, s)
+  claim shared.has_direction() == edges_agree(variants, c, s, :direction)
+  claim shared.has_spacing() == edges_agree(variants, c, s, :spacing)
 }

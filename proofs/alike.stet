@@ -9,7 +9,7 @@ import ../textbook { coordinates_within, max_norm, points_within, size_of }
 // The shorter one's chord is a multiple of the longer one's, and not a negative one.
 pub proof fn same_direction_is_parallel(longer: Cubic, shorter: Cubic, size: F64) {
   require are_edges(longer, shorter, size)
-  require directions(longer).overlap(directions(shorter)).has_any()
+  require are_judged_to_agree(longer, shorter, :direction)
 
   spec (p, q) = (chord_of(longer), chord_of(shorter))
   claim is_near_share(q, p, max_norm(q) / max_norm(p), 1.25e-14 * size)
@@ -18,18 +18,34 @@ pub proof fn same_direction_is_parallel(longer: Cubic, shorter: Cubic, size: F64
   edge_is_bounded(shorter, size)
   (p_size, p_length) = (largest_coordinate(longer), magnitude(p))
   (q_size, q_length) = (largest_coordinate(shorter), magnitude(q))
-  slope_is_bounded(p)
-  slope_is_bounded(q)
-  overlap_is_near(slope(p).x, p_size, p_length, slope(q).x, q_size, q_length, size)
-  overlap_is_near(slope(p).y, p_size, p_length, slope(q).y, q_size, q_length, size)
-  same_slope_is_multiple(p.x, p_length, q.x, q_length, size)
-  same_slope_is_multiple(p.y, p_length, q.y, q_length, size)
+  direction_is_bounded(p)
+  direction_is_bounded(q)
+  overlap_is_near(
+    scaled_direction(p).x,
+    p_size,
+    p_length,
+    scaled_direction(q).x,
+    q_size,
+    q_length,
+    size,
+  )
+  overlap_is_near(
+    scaled_direction(p).y,
+    p_size,
+    p_length,
+    scaled_direction(q).y,
+    q_size,
+    q_length,
+    size,
+  )
+  same_direction_is_multiple(p.x, p_length, q.x, q_length, size)
+  same_direction_is_multiple(p.y, p_length, q.y, q_length, size)
 }
 
 // Each handle is the same fraction of the way along in both.
 pub proof fn same_spacing_is_alike(longer: Cubic, shorter: Cubic, size: F64) {
   require are_edges(longer, shorter, size)
-  require spacings(longer).overlap(spacings(shorter)).has_any()
+  require are_judged_to_agree(longer, shorter, :spacing)
   claim are_alike(longer.first_handle, longer, shorter.first_handle, shorter, size)
   claim are_alike(longer.second_handle, longer, shorter.second_handle, shorter, size)
 
@@ -77,9 +93,9 @@ proof fn edge_is_bounded(curve: Cubic, size: F64) {
   difference_is_bounded(curve.end.y, curve.start.y, size)
 }
 
-proof fn slope_is_bounded(chord: Point) {
+proof fn direction_is_bounded(chord: Point) {
   require coordinates_within(chord, 1e21), magnitude(chord) > 0.0
-  claim coordinates_within(slope(chord), 1.0)
+  claim coordinates_within(scaled_direction(chord), 1.0)
 }
 
 proof fn difference_is_bounded(a: F64, b: F64, size: F64) {
@@ -126,7 +142,7 @@ proof fn handles_are_alike(p: Point, longer: Cubic, q: Point, shorter: Cubic, si
   prove is_near_share(q_offset, q_chord, p_share, 3.3e-14 * size)
 }
 
-// Two measurements whose ranges overlap differ by next to nothing over the shorter chord.
+// Two measurements whose intervals overlap differ by next to nothing over the shorter chord.
 proof fn overlap_is_near(
   p: F64,
   p_size: F64,
@@ -158,7 +174,7 @@ proof fn blurs_add_up(p: F64, p_blur: F64, q: F64, q_blur: F64, length: F64, siz
   claim (p - q).abs() * length <= 1.1e-14 * size
 }
 
-proof fn same_slope_is_multiple(p: F64, p_length: F64, q: F64, q_length: F64, size: F64) {
+proof fn same_direction_is_multiple(p: F64, p_length: F64, q: F64, q_length: F64, size: F64) {
   require 1e-20 <= size <= 1e20, 0.0 < q_length <= p_length <= 2.01 * size
   require p.abs() <= p_length, q.abs() <= q_length
   require (p / p_length - q / q_length).abs() * q_length <= 1.1e-14 * size

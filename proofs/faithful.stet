@@ -3,10 +3,10 @@ import ../cubic { Cubic }
 import ../fit { Units, passing_keeps_directions, passing_obeys_grid, passing_piece_is_close }
 import ../outline { Handles, Outline, QuadraticOutline }
 import ../promises/counts { is_enough }
-import ../promises/lines { is_judged_straight, stays_on_line }
+import ../promises/lines { stays_on_line }
 import ../promises/replacements { is_faithful, is_fitted, obeys_units, passes_checks }
 import ../promises/tolerance { is_close_at, is_ordinary, stays_close }
-import ../straight { straight_stays_on_line }
+import ../straight { is_judged_straight, straight_stays_on_line }
 import ../textbook { points_within }
 
 pub proof fn passing_is_faithful(
