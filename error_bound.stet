@@ -14,12 +14,12 @@ const max_halvings = 24
 // rounding, which the caller has to allow for. A NaN or an overflow gives false.
 pub fn stays_within(a: Cubic, b: Cubic, limit: F64) -> Bool {
   // The ranges are those in which the prover can follow the rounding.
-  spec is_in_range = 1e-11 <= limit <= 1e10 and points_within(b, 2e6 * limit)
-  claim if result and is_in_range { points_within(a, 3e6 * limit) and are_close(a, b, limit) } by {
+  spec is_provable = 1e-11 <= limit <= 1e10 and points_within(b, 2e6 * limit)
+  claim if result and is_provable { points_within(a, 3e6 * limit) and are_close(a, b, limit) } by {
     scale_back(a, b, limit)
   }
 
-  claim if is_in_range and points_within(a, 3e6 * limit) and are_well_within(a, b, limit) {
+  claim if is_provable and points_within(a, 3e6 * limit) and are_well_within(a, b, limit) {
     result
   } by {
     scale_down(a, b, limit)

@@ -120,7 +120,7 @@ fn Fit.allows(self, handle: Point, count: Count, index: Size) -> Bool {
   match @units {
     :fractional => count > 1 or @keeps_both_directions(handle)
     :whole => {
-      grid.is_in_range(handle)
+      grid.is_in_truetype_range(handle)
         and grid.is_whole(handle)
         and (index > 0 or @keeps_on_grid(@start, handle))
         and (index < count - 1 or @keeps_on_grid(@end, handle))
@@ -147,7 +147,7 @@ fn Fit.whole_handle(self, count: Count, index: Size) -> Point {
   handle = grid.nearest(@unrounded_handle(count, index))
 
   // A loose tolerance can move a short handle out past the grid's edge, for thousands of counts.
-  is_outside = not grid.is_in_range(handle)
+  is_outside = not grid.is_in_truetype_range(handle)
   if index == 0 and (is_outside or handle == @start.origin) { return @start.first_step() }
   if index == count - 1 and (is_outside or handle == @end.origin) { return @end.first_step() }
   handle

@@ -11,7 +11,7 @@ const max_drift = 0.75 - 1e-10
 const halfway_slope = 2.0.sqrt() - 1.0
 
 // A NaN isn't in range.
-pub fn is_in_range(at: Point) -> Bool {
+pub fn is_in_truetype_range(at: Point) -> Bool {
   F64(lowest) <= at.x <= F64(highest) and F64(lowest) <= at.y <= F64(highest)
 }
 

@@ -33,6 +33,15 @@ pub fn Segment.end(self) -> Point {
   }
 }
 
+// Whether a test holds of each of the segment's handles, and of its end.
+pub fn Segment.all_points(self, passes: fn(Point) -> Bool) -> Bool {
+  match self {
+    :line(end) => passes(end)
+    :quadratic(handles, end) => handles.all(handle => passes(handle)) and passes(end)
+    :cubic(first, second, end) => passes(first) and passes(second) and passes(end)
+  }
+}
+
 // Returns the point at which one of the contour's segments starts.
 pub fn Contour.start_of(self, index: Size) -> Point {
   require index < @segments.size

@@ -2,7 +2,7 @@
 import ./correspondence { Mismatch, all_correspond, first_mismatch, is_first_mismatch }
 import ./cubic { Cubic }
 import ./fit { finest_tolerance }
-import ./outline { Contour, Outline, Point, Segment }
+import ./outline { Contour, Outline, Point }
 import ./promises/places { curve_in }
 import ./promises/refusals {
   contour_suits_floats, finest_for, has_points_within_1e300, is_acceptable_for_floats,
@@ -46,13 +46,13 @@ fn contour_problem(contour: Contour, variant: Size, index: Size, tolerance: F64)
       and is_first_in_contour(problem, contour, at.segment, tolerance)
   }
 
-  if not is_in_range(contour.start) {
+  if not is_in_float_range(contour.start) {
     return :bad_coordinate(Place { variant, contour: index, segment: 0 })
   }
 
   for s, segment in contour.segments {
     place = Place { variant, contour: index, segment: s }
-    if not has_points_in_range(segment) { return :bad_coordinate(place) }
+    if not segment.all_points(is_in_float_range) { return :bad_coordinate(place) }
     if Cubic.of_segment(contour, s) is some(curve) and tolerance < finest_tolerance(curve) {
       return :tolerance_too_fine(place, finest_tolerance(curve))
     }
@@ -61,15 +61,7 @@ fn contour_problem(contour: Contour, variant: Size, index: Size, tolerance: F64)
   none
 }
 
-fn has_points_in_range(segment: Segment) -> Bool {
-  match segment {
-    :line(end) => is_in_range(end)
-    :quadratic(handles, end) => handles.all(handle => is_in_range(handle)) and is_in_range(end)
-    :cubic(first, second, end) => is_in_range(first) and is_in_range(second) and is_in_range(end)
-  }
-}
-
-fn is_in_range(point: Point) -> Bool {
+fn is_in_float_range(point: Point) -> Bool {
   point.x.abs() <= max_coordinate and point.y.abs() <= max_coordinate
 }
 

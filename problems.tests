@@ -1,5 +1,5 @@
 import ./helpers { place_for, with_points }
-import ./outline { point }
+import ./outline { Segment, point }
 
 test "a tolerance has to be a finite number above 0" {
   tolerance = each(0.0, -0.0, -1.0, F64.nan(), F64.infinity())

@@ -1,6 +1,6 @@
 // The reasons for refusing to make TrueType points.
 import ./correspondence { Mismatch, all_correspond, first_mismatch, is_first_mismatch }
-import ./grid { highest, is_in_range, is_whole, lowest }
+import ./grid { highest, is_in_truetype_range, is_whole, lowest }
 import ./outline { Contour, Outline, Segment }
 import ./problems { Place }
 import ./promises/truetype_points {
@@ -41,10 +41,13 @@ fn contour_problem(contour: Contour, variant: Size, index: Size) -> TrueTypeProb
   }
 
   first = Place { variant, contour: index, segment: 0 }
-  if not is_in_range(contour.start) { return :out_of_range(first) }
+  if not is_in_truetype_range(contour.start) { return :out_of_range(first) }
   if not is_whole(contour.start) { return :not_whole(first) }
   for s, segment in contour.segments {
-    if not has_points_in_range(segment) { return :out_of_range(Place { ..first, segment: s }) }
+    if not has_points_in_truetype_range(segment) {
+      return :out_of_range(Place { ..first, segment: s })
+    }
+
     if not keeps_whole_points(segment) { return :not_whole(Place { ..first, segment: s }) }
   }
 
@@ -52,14 +55,10 @@ fn contour_problem(contour: Contour, variant: Size, index: Size) -> TrueTypeProb
   :open_contour(Place { ..first, segment: contour.segments.size })
 }
 
-fn has_points_in_range(segment: Segment) -> Bool {
+fn has_points_in_truetype_range(segment: Segment) -> Bool {
   claim result == has_points_within_grid_limits(segment)
 
-  match segment {
-    :line(end) => is_in_range(end)
-    :quadratic(handles, end) => handles.all(handle => is_in_range(handle)) and is_in_range(end)
-    :cubic(first, second, end) => is_in_range(first) and is_in_range(second) and is_in_range(end)
-  }
+  segment.all_points(is_in_truetype_range)
 }
 
 // A cubic's handles are replaced, so they may be fractional.
