@@ -8,6 +8,7 @@ import ./error_bound { stays_within }
 import ./grid
 import ./outline { Handles, Point, joint, pieces }
 import ./promises/directions { is_ahead, lone_handle_slack }
+import ./rounding { finest_tolerance, rounding_scale, rounding_share }
 import ./textbook { extent_of, heading_from, points_within, size_of }
 
 part proofs/directions, proofs/tolerance, proofs/whole_units
@@ -18,24 +19,9 @@ pub type Count = Size where it >= 1
 // directions.
 pub type Units = fractional | whole
 
-// Working out a piece and its error rounds by less than this share of the largest number involved.
-const rounding = 64.0 * F64.epsilon()
-
 // A lone handle never turns an end by more than this many radians, since more pieces would do
 // better even at the finest tolerance.
 const max_turn = 0.03
-
-// Any finer, and rounding could take up so much of the tolerance that no count would pass.
-pub fn finest_tolerance(curve: Cubic) -> F64 { 4.0 * rounding * largest_coordinate(curve) }
-
-// Floats are evenly spaced below the smallest normal one, so smaller coordinates round as it does.
-fn largest_coordinate(curve: Cubic) -> F64 {
-  claim identical(result, size_of(curve))
-
-  var largest = F64.smallest_normal()
-  for point in curve.points() { largest = max(largest, magnitude(point)) }
-  largest
-}
 
 // A curve and a tolerance, with what's needed again for every count.
 pub type Fit {
@@ -73,7 +59,7 @@ pub fn Fit.new(curve: Cubic, tolerance: F64, units: Units = :fractional) -> Fit 
     curve,
     tolerance,
     units,
-    error_limit: tolerance - rounding * tolerance - rounding * largest_coordinate(curve),
+    error_limit: tolerance - rounding_share * tolerance - rounding_share * rounding_scale(curve),
     extent,
     start: Tangent.at_start(curve),
     end: Tangent.at_start(curve.reversed()),
@@ -194,7 +180,7 @@ fn Fit.single_handle(self) -> Point {
   // A tangent that runs through the other endpoint meets the other tangent right there. Rounding
   // could put the crossing a hair ahead, and the piece would pass though it's drawn as a line.
   chord = @end.origin - @start.origin
-  hair = rounding * largest_coordinate(@curve)
+  hair = rounding_share * rounding_scale(@curve)
   if chord.cross(@start.heading).abs() <= hair { return @end.origin }
   if chord.cross(@end.heading).abs() <= hair { return @start.origin }
 
@@ -221,8 +207,8 @@ fn Fit.keeps_both_directions(self, handle: Point) -> Bool {
 
 fn Fit.keeps_direction(self, tangent: Tangent, handle: Point) -> Bool {
   // These are in radians. Directions are less exact in a small curve that's far from the origin.
-  size = largest_coordinate(@curve)
-  curve_blur = rounding * (size / @extent)
+  size = rounding_scale(@curve)
+  curve_blur = rounding_share * (size / @extent)
 
   // Rounding also turns a handle that's near its endpoint. That's allowed only as far as more
   // pieces would do no better, and their handles are moved out by an eighth of the tolerance.

@@ -1,9 +1,9 @@
 import random
 import ./cubic as geometry { Cubic }
-import ./fit { finest_tolerance }
 import ./helpers { GridCubic, cubic, cubic_of, mapped }
 import ./model { direction_error, peak_error, sampled_error, suits_truetype, tangents_meet }
 import ./outline { Point, point }
+import ./rounding { finest_tolerance }
 
 fn count_for(curves: [Cubic], tolerance: F64) -> Count {
   smallest_count(curves.map(curve => Fit(curve, tolerance)))

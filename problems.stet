@@ -1,13 +1,13 @@
 // The reasons for refusing a conversion.
 import ./correspondence { Mismatch, all_correspond, first_mismatch, is_first_mismatch }
 import ./cubic { Cubic }
-import ./fit { finest_tolerance }
 import ./outline { Contour, Outline, Point }
 import ./promises/places { curve_in }
 import ./promises/refusals {
   contour_suits_floats, finest_for, has_points_within_1e300, is_acceptable_for_floats,
   is_float_tolerance, is_within_1e300, segment_suits_floats, suits_floats,
 }
+import ./rounding { finest_tolerance }
 
 // This leaves room for the sums and differences of points, which would overflow near 1e308.
 const max_coordinate = 1e300

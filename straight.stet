@@ -74,7 +74,7 @@ fn is_straight(curve: Cubic) -> Bool {
 
 fn lies_between(handle: Point, start: Point, end: Point) -> Bool {
   (offset, chord) = (handle - start, end - start)
-  magnitude(offset - chord * share_along(offset, chord)) <= allowance
+  quick_magnitude(offset - chord * share_along(offset, chord)) <= allowance
 }
 
 fn Measurements.of(curve: Cubic) -> Measurements {
@@ -82,7 +82,7 @@ fn Measurements.of(curve: Cubic) -> Measurements {
   direction = scaled_direction(chord)
 
   // The shorter a cubic is beside its coordinates, the less exactly it can be measured.
-  blur = allowance * (largest_coordinate(curve) / magnitude(chord))
+  blur = allowance * (largest_coordinate(curve) / quick_magnitude(chord))
   Measurements {
     direction_x: Interval.around(direction.x, blur),
     direction_y: Interval.around(direction.y, blur),
@@ -123,20 +123,25 @@ fn Interval.has_any(self) -> Bool { @low <= @high }
 
 // Returns the share of a chord that reaches as far as an offset does, or 1 if none reaches farther.
 fn share_along(offset: Point, chord: Point) -> F64 {
-  if magnitude(offset) < magnitude(chord) { magnitude(offset) / magnitude(chord) } else { 1.0 }
+  if quick_magnitude(offset) < quick_magnitude(chord) {
+    quick_magnitude(offset) / quick_magnitude(chord)
+  } else {
+    1.0
+  }
 }
 
+// Unlike `rounding_scale`, this has no floor, so that the tiniest cubic is judged like any other.
 fn largest_coordinate(curve: Cubic) -> F64 {
-  ends = larger(magnitude(curve.start), magnitude(curve.end))
-  larger(ends, larger(magnitude(curve.first_handle), magnitude(curve.second_handle)))
+  ends = larger(quick_magnitude(curve.start), quick_magnitude(curve.end))
+  larger(ends, larger(quick_magnitude(curve.first_handle), quick_magnitude(curve.second_handle)))
 }
 
 // Scales an offset so that its larger coordinate is 1 or -1, which keeps opposite directions apart.
-fn scaled_direction(offset: Point) -> Point { offset / magnitude(offset) }
+fn scaled_direction(offset: Point) -> Point { offset / quick_magnitude(offset) }
 
-// Every coordinate has been checked, so these needn't look out for a NaN as `max` does. That makes
-// a family of straight cubics a fifth quicker to convert.
-fn magnitude(at: Point) -> F64 { larger(at.x.abs(), at.y.abs()) }
+// Every coordinate has been checked, so this needn't look out for a NaN as `cubic.magnitude` does.
+// That makes a family of straight cubics a fifth quicker to convert.
+fn quick_magnitude(at: Point) -> F64 { larger(at.x.abs(), at.y.abs()) }
 
 fn larger(a: F64, b: F64) -> F64 {
   if a > b { a } else { b }

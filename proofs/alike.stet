@@ -16,8 +16,8 @@ pub proof fn same_direction_is_parallel(longer: Cubic, shorter: Cubic, size: F64
 
   edge_is_bounded(longer, size)
   edge_is_bounded(shorter, size)
-  (p_size, p_length) = (largest_coordinate(longer), magnitude(p))
-  (q_size, q_length) = (largest_coordinate(shorter), magnitude(q))
+  (p_size, p_length) = (largest_coordinate(longer), quick_magnitude(p))
+  (q_size, q_length) = (largest_coordinate(shorter), quick_magnitude(q))
   direction_is_bounded(p)
   direction_is_bounded(q)
   overlap_is_near(
@@ -80,8 +80,8 @@ spec fn is_bounded(curve: Cubic, size: F64) -> Bool {
     and largest_coordinate(curve) == size_of(curve)
     and coordinates_within(curve.start, size)
     and coordinates_within(chord_of(curve), 2.01 * size)
-    and magnitude(chord_of(curve)) == max_norm(chord_of(curve))
-    and magnitude(chord_of(curve)) > 0.0
+    and quick_magnitude(chord_of(curve)) == max_norm(chord_of(curve))
+    and quick_magnitude(chord_of(curve)) > 0.0
 }
 
 proof fn edge_is_bounded(curve: Cubic, size: F64) {
@@ -94,7 +94,7 @@ proof fn edge_is_bounded(curve: Cubic, size: F64) {
 }
 
 proof fn direction_is_bounded(chord: Point) {
-  require coordinates_within(chord, 1e21), magnitude(chord) > 0.0
+  require coordinates_within(chord, 1e21), quick_magnitude(chord) > 0.0
   claim coordinates_within(scaled_direction(chord), 1.0)
 }
 
@@ -121,7 +121,7 @@ proof fn handles_are_alike(p: Point, longer: Cubic, q: Point, shorter: Cubic, si
   spec (q_offset, q_chord, q_size) =
     (q - shorter.start, chord_of(shorter), largest_coordinate(shorter))
   spec (p_share, q_share) = (share_along(p_offset, p_chord), share_along(q_offset, q_chord))
-  spec (p_length, q_length) = (magnitude(p_chord), magnitude(q_chord))
+  spec (p_length, q_length) = (quick_magnitude(p_chord), quick_magnitude(q_chord))
 
   require is_bounded(longer, size), is_bounded(shorter, size), q_length <= p_length
   require coordinates_within(p, size),
@@ -220,7 +220,8 @@ proof fn near_share_is_measured(offset: Point, chord: Point, share: F64, size: F
   require is_near_share(offset, chord, share, 7e-15 * size)
   claim is_near_share(offset, chord, share_along(offset, chord), 1.9e-14 * size)
 
-  (reach, length, measured) = (magnitude(offset), magnitude(chord), share_along(offset, chord))
+  (reach, length, measured) =
+    (quick_magnitude(offset), quick_magnitude(chord), share_along(offset, chord))
   share_is_in_range(offset, chord)
   sizes_are_near(offset.x, chord.x, share, size)
   sizes_are_near(offset.y, chord.y, share, size)

@@ -132,7 +132,7 @@ proof fn plainly_lies_between(handle: Point, start: Point, end: Point) {
 
 proof fn end_is_share(offset: Point, chord: Point) {
   require coordinates_within(chord, 2.0), offset == Point.zero() or offset == chord
-  claim magnitude(offset - chord * share_along(offset, chord)) <= allowance
+  claim quick_magnitude(offset - chord * share_along(offset, chord)) <= allowance
 }
 
 proof fn between_is_nearer(value: F64, a: F64, b: F64) {

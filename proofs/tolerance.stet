@@ -48,7 +48,7 @@ proof fn limit_is_nearly_tolerance(curve: Cubic, tolerance: F64, units: Units) {
 
 proof fn allowance_is_small(size: F64, tolerance: F64) {
   require 1e-10 <= tolerance <= 1e10, 0.0 <= size <= 1e6 * tolerance
-  claim 0.99 * tolerance <= tolerance - rounding * tolerance - rounding * size
+  claim 0.99 * tolerance <= tolerance - rounding_share * tolerance - rounding_share * size
 }
 
 proof fn quadratic_is_close(
