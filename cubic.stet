@@ -62,17 +62,19 @@ inline fn Cubic.blossom(self, r: F64, s: F64, t: F64) -> Point {
   a.mix(b, s).mix(b.mix(c, s), t)
 }
 
-// Returns the unit vector in which the curve leaves its start, or none if the curve is just a
-// point. A handle that lies on the start says nothing, so the next control point decides.
-pub fn Cubic.start_direction(self) -> Point? {
-  direction(@start, @first_handle)
-    else direction(@start, @second_handle)
-    else direction(@start, @end)
+// Returns the unit vector in which the curve leaves its start. A handle that lies on the start says
+// nothing, so the next control point decides.
+pub fn Cubic.start_direction(self) -> Point {
+  proved require not @is_point()
+
+  if @first_handle != @start { return direction(@start, @first_handle) }
+  if @second_handle != @start { return direction(@start, @second_handle) }
+  direction(@start, @end)
 }
 
-// Returns the unit vector from one point toward another, or none if they're the same.
-pub fn direction(from: Point, to: Point) -> Point? {
-  if from == to { return none }
+// Returns the unit vector from one point toward another.
+pub fn direction(from: Point, to: Point) -> Point {
+  proved require from != to
 
   // Scaling comes first, since the square of a very large or very small offset isn't a float.
   offset = to - from

@@ -27,7 +27,7 @@ test "the direction comes from the first control point that isn't on the start" 
   expect cubic(start, right, up, left).start_direction() == point(1, 0)
   expect cubic(start, start, up, left).start_direction() == point(0, 1)
   expect cubic(start, start, start, left).start_direction() == point(-1, 0)
-  expect cubic(start, start, start, start).start_direction() is none
+  expect cubic(start, start, start, start).is_point()
   expect cubic(left, up, right, start).reversed().start_direction() == point(1, 0)
 }
 

@@ -8,6 +8,7 @@ import ./error_bound { stays_within }
 import ./grid
 import ./outline { Handles, Point, joint, pieces }
 import ./promises/directions { is_ahead, lone_handle_slack }
+import ./promises/places { is_single_point }
 import ./rounding { finest_tolerance, rounding_scale, rounding_share }
 import ./textbook { extent_of, heading_from, points_within, size_of }
 
@@ -34,8 +35,7 @@ pub type Fit {
   end: Tangent,
 }
 
-// The ray on which the handle next to an endpoint has to lie. At the end it points backward. A
-// curve that's just a point has no direction, and its heading is zero.
+// The ray on which the handle next to an endpoint has to lie. At the end it points backward.
 type Tangent { origin: Point, heading: Point, handle_length: F64 }
 
 pub fn Fit.new(curve: Cubic, tolerance: F64, units: Units = :fractional) -> Fit {
@@ -115,7 +115,7 @@ fn Fit.allows(self, handle: Point, count: Count, index: Size) -> Bool {
 }
 
 fn Fit.keeps_on_grid(self, tangent: Tangent, handle: Point) -> Bool {
-  @extent == 0.0 or grid.keeps_heading(tangent.origin, tangent.heading, handle)
+  @curve.is_point() or grid.keeps_heading(tangent.origin, tangent.heading, handle)
 }
 
 fn Fit.handle(self, count: Count, index: Size) -> Point {
@@ -198,11 +198,11 @@ fn Fit.keeps_both_directions(self, handle: Point) -> Bool {
   spec at_start = lone_handle_slack(handle - @start.origin, size_of(@curve), @extent, @tolerance)
   spec at_end = lone_handle_slack(handle - @end.origin, size_of(@curve), @extent, @tolerance)
   claim result
-    == (@extent == 0.0
+    == (is_single_point(@curve)
       or (is_ahead(handle, @start.origin, @start.heading, at_start)
         and is_ahead(handle, @end.origin, @end.heading, at_end)))
 
-  @extent == 0.0 or (@keeps_direction(@start, handle) and @keeps_direction(@end, handle))
+  @curve.is_point() or (@keeps_direction(@start, handle) and @keeps_direction(@end, handle))
 }
 
 fn Fit.keeps_direction(self, tangent: Tangent, handle: Point) -> Bool {
@@ -219,7 +219,8 @@ fn Fit.keeps_direction(self, tangent: Tangent, handle: Point) -> Bool {
 }
 
 fn Tangent.at_start(curve: Cubic) -> Tangent {
-  heading = curve.start_direction() else Point.zero()
+  // A single point has no direction, so whatever is placed along its tangent has to stay on it.
+  heading = if curve.is_point() { Point.zero() } else { curve.start_direction() }
   Tangent {
     origin: curve.start,
     heading,
@@ -234,7 +235,8 @@ fn Tangent.first_step(self) -> Point { grid.step_along(@origin, @heading) }
 fn Tangent.points_at(self, point: Point, slack: F64) -> Bool {
   claim result == is_ahead(point, @origin, @heading, slack)
 
-  toward = direction(@origin, point) else return false
+  if point == @origin { return false }
+  toward = direction(@origin, point)
   toward.dot(@heading) > 0.0 and toward.cross(@heading).abs() <= slack
 }
 

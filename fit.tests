@@ -85,7 +85,7 @@ test "a handle is moved off its endpoint by at most an eighth of the tolerance" 
 
   // A lone handle is only sure to need moving if both of the cubic's are on the endpoint.
   curve = cubic(start, start, if count == 1 { start } else { handle }, end)
-  if curve.start_direction() is none { return }  // A point has no direction to move it in.
+  if curve.is_point() { return }  // A point has no direction to move it in.
   forward = Fit(curve, tolerance).handles(count)
   backward = Fit(curve.reversed(), tolerance).handles(count)
   for moved in [forward[0], backward[count - 1]] {
@@ -176,7 +176,7 @@ test "a whole handle that has to move turns its end as little as it can" (grid: 
   })
 
   (curve, count) = (cubic_of(p), each(2, 3, 9))
-  if curve.start_direction() is none { return }  // A point has no direction to keep.
+  if curve.is_point() { return }  // A point has no direction to keep.
   for (facing, index) in [(curve, 0), (curve.reversed(), count - 1)] {
     handle = Fit(facing, tolerance, :whole).handles(count)[index]
     expect_best_placed(handle, Fit(facing, tolerance).handles(count)[index], p[0], p[1..])

@@ -2,6 +2,7 @@
 import ../cubic { Cubic }
 import ../outline { Handles, Point }
 import ../textbook { extent_of, heading_from, max_norm, size_of, unit_vector }
+import ./places { is_single_point }
 import ./refusals { finest_for }
 
 // The first and last handles lie on the cubic's tangents.
@@ -14,7 +15,7 @@ pub spec fn keeps_directions(curve: Cubic, handles: Handles, tolerance: F64) -> 
   if handles.size == 1 {
     at_start = lone_handle_slack(first - start, size_of(curve), extent_of(curve), tolerance)
     at_end = lone_handle_slack(last - end, size_of(curve), extent_of(curve), tolerance)
-    return extent_of(curve) == 0.0
+    return is_single_point(curve)
       or (is_ahead(first, start, leaving, at_start) and is_ahead(last, end, returning, at_end))
   }
 

@@ -13,22 +13,13 @@ pub proof fn passing_obeys_grid(curve: Cubic, tolerance: F64, count: Count) {
   prove every index in 0..count { is_on_grid(handles[index]) }
 
   prove fit.piece_passes(count, 0) and fit.piece_passes(count, count - 1)
-  if fit.extent == 0.0 {
-    no_extent_is_point(curve)
-  } else {
+  if not curve.is_point() {
     Cubic { start, first_handle, second_handle, end } = curve
     heading_keeps_end(handles[0], start, first_handle, second_handle, end)
 
     // The end is the start of the same curve, run backward.
     heading_keeps_end(handles[count - 1], end, second_handle, first_handle, start)
   }
-}
-
-proof fn no_extent_is_point(curve: Cubic) {
-  require points_within(curve, 16384.0), extent_of(curve) == 0.0
-  claim curve.first_handle == curve.start
-    and curve.second_handle == curve.start
-    and curve.end == curve.start
 }
 
 proof fn heading_keeps_end(
