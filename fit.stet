@@ -3,15 +3,15 @@
 //
 // Piece i of n stands for the cubic's parameters from i/n to (i + 1)/n. Each handle is worked out
 // by itself, so a count can be turned down after a look at one piece, with nothing allocated.
-import ./cubic { Cubic, direction, magnitude }
+// The files in fit/ say where the handles go, and what else they have to meet, in each of the
+// units.
+import ./cubic { Cubic, magnitude }
 import ./error_bound { stays_within }
-import ./grid
 import ./outline { Handles, Point, joint, pieces }
-import ./promises/directions { is_ahead, lone_handle_slack }
-import ./promises/places { is_single_point }
 import ./rounding { finest_tolerance, rounding_scale, rounding_share }
 import ./textbook { extent_of, heading_from, points_within, size_of }
 
+part fit/fractional_units, fit/lone_handle, fit/whole_units
 part proofs/directions, proofs/tolerance, proofs/whole_units
 
 pub type Count = Size where it >= 1
@@ -19,10 +19,6 @@ pub type Count = Size where it >= 1
 // Whether handles may go anywhere, or only on TrueType's grid, which has its own rule for
 // directions.
 pub type Units = fractional | whole
-
-// A lone handle never turns an end by more than this many radians, since more pieces would do
-// better even at the finest tolerance.
-const max_turn = 0.03
 
 // A curve and a tolerance, with what's needed again for every count.
 pub type Fit {
@@ -85,10 +81,10 @@ pub fn Fit.piece_passes(self, count: Count, index: Size) -> Bool {
     @error_limit,
   )
 
-  claim result == (is_close and @allows(drawn[index].handle, count, index))
+  claim result == (is_close and @suits_units(drawn[index].handle, count, index))
 
   handle = @handle(count, index)
-  if not @allows(handle, count, index) { return false }
+  if not @suits_units(handle, count, index) { return false }
 
   start = if index == 0 { @curve.start } else { joint(@handle(count, index - 1), handle) }
   end = if index == count - 1 { @curve.end } else { joint(handle, @handle(count, index + 1)) }
@@ -99,123 +95,23 @@ fn Fit.part(self, count: Count, index: Size) -> Cubic {
   @curve.part(F64(index) / F64(count), F64(index + 1) / F64(count))
 }
 
-// Whether a handle meets the rules other than the tolerance.
-fn Fit.allows(self, handle: Point, count: Count, index: Size) -> Bool {
-  claim if @units is :fractional { result == (count > 1 or @keeps_both_directions(handle)) }
+// Whether a handle meets the rules other than the tolerance, which differ with the units.
+fn Fit.suits_units(self, handle: Point, count: Count, index: Size) -> Bool {
+  claim if @units is :fractional {
+    result == (count > 1 or @keeps_fractional_directions(handle))
+  }
 
   match @units {
-    :fractional => count > 1 or @keeps_both_directions(handle)
-    :whole => {
-      grid.is_in_truetype_range(handle)
-        and grid.is_whole(handle)
-        and (index > 0 or @keeps_on_grid(@start, handle))
-        and (index < count - 1 or @keeps_on_grid(@end, handle))
-    }
+    :fractional => @suits_fractional_units(handle, count)
+    :whole => @suits_whole_units(handle, count, index)
   }
-}
-
-fn Fit.keeps_on_grid(self, tangent: Tangent, handle: Point) -> Bool {
-  @curve.is_point() or grid.keeps_heading(tangent.origin, tangent.heading, handle)
 }
 
 fn Fit.handle(self, count: Count, index: Size) -> Point {
   match @units {
-    :fractional => @unrounded_handle(count, index)
+    :fractional => @fractional_handle(count, index)
     :whole => @whole_handle(count, index)
   }
-}
-
-// Rounding moves a handle by at most 0.71, but a diagonal step can leave an outer one 1.42 from
-// where it belongs. Together they can move a curve by over 1, which costs pieces. As the count
-// grows, though, the next handle comes to belong three times as far out as the outer one, so they
-// can't both be that far off. The most is then 0.99, and enough pieces pass at a tolerance of 1.
-fn Fit.whole_handle(self, count: Count, index: Size) -> Point {
-  handle = grid.nearest(@unrounded_handle(count, index))
-
-  // A loose tolerance can move a short handle out past the grid's edge, for thousands of counts.
-  is_outside = not grid.is_in_truetype_range(handle)
-  if index == 0 and (is_outside or handle == @start.origin) { return @start.first_step() }
-  if index == count - 1 and (is_outside or handle == @end.origin) { return @end.first_step() }
-  handle
-}
-
-// This is inline so that choosing between the units costs fractional handles no time.
-inline fn Fit.unrounded_handle(self, count: Count, index: Size) -> Point {
-  if count == 1 { return @single_handle() }
-  if index == 0 { return @end_handle(@start, count) }
-  if index == count - 1 { return @end_handle(@end, count) }
-  midpoint_handle(@part(count, index))
-}
-
-// Returns the handle of the quadratic that meets a cubic at both ends and in the middle.
-fn midpoint_handle(curve: Cubic) -> Point {
-  handles = joint(curve.first_handle, curve.second_handle)
-  handles + (handles - joint(curve.start, curve.end)) / 2
-}
-
-// Returns the handle that gives the first or last piece the cubic's own velocity at its endpoint.
-fn Fit.end_handle(self, tangent: Tangent, count: Count) -> Point {
-  tangent.at(max(1.5 * tangent.handle_length / F64(count), @least_reach(count)))
-}
-
-// A handle on its endpoint would lose the direction, so it's kept at least this far out. That's
-// little beside the piece, unless the piece is too few floats wide to show a direction, and it
-// costs at most a twelfth of the tolerance.
-fn Fit.least_reach(self, count: Count) -> F64 {
-  min(@tolerance, max(@extent / F64(count), finest_tolerance(@curve))) / 8.0
-}
-
-// A lone handle has to lie on both tangents. If they don't meet, `piece_passes` turns it down.
-fn Fit.single_handle(self) -> Point {
-  // The tangents of a straight curve overlap, and where they seem to cross is only rounding.
-  ideal = midpoint_handle(@curve)
-  least = min(@least_reach(1), magnitude(@curve.end - @curve.start) / 2.0)
-  handle = @on_nearer_tangent(
-    max((ideal - @start.origin).dot(@start.heading), least),
-    max((ideal - @end.origin).dot(@end.heading), least),
-  )
-
-  if @keeps_both_directions(handle) { return handle }
-
-  // A tangent that runs through the other endpoint meets the other tangent right there. Rounding
-  // could put the crossing a hair ahead, and the piece would pass though it's drawn as a line.
-  chord = @end.origin - @start.origin
-  hair = rounding_share * rounding_scale(@curve)
-  if chord.cross(@start.heading).abs() <= hair { return @end.origin }
-  if chord.cross(@end.heading).abs() <= hair { return @start.origin }
-
-  spread = @start.heading.cross(@end.heading)
-  @on_nearer_tangent(chord.cross(@end.heading) / spread, chord.cross(@start.heading) / spread)
-}
-
-// Places a point that's at these distances along the two tangents. It's measured from the nearer
-// endpoint, whose direction a small slip would turn the most.
-fn Fit.on_nearer_tangent(self, from_start: F64, from_end: F64) -> Point {
-  if from_start <= from_end { @start.at(from_start) } else { @end.at(from_end) }
-}
-
-fn Fit.keeps_both_directions(self, handle: Point) -> Bool {
-  spec at_start = lone_handle_slack(handle - @start.origin, size_of(@curve), @extent, @tolerance)
-  spec at_end = lone_handle_slack(handle - @end.origin, size_of(@curve), @extent, @tolerance)
-  claim result
-    == (is_single_point(@curve)
-      or (is_ahead(handle, @start.origin, @start.heading, at_start)
-        and is_ahead(handle, @end.origin, @end.heading, at_end)))
-
-  @curve.is_point() or (@keeps_direction(@start, handle) and @keeps_direction(@end, handle))
-}
-
-fn Fit.keeps_direction(self, tangent: Tangent, handle: Point) -> Bool {
-  // These are in radians. Directions are less exact in a small curve that's far from the origin.
-  size = rounding_scale(@curve)
-  curve_blur = rounding_share * (size / @extent)
-
-  // Rounding also turns a handle that's near its endpoint. That's allowed only as far as more
-  // pieces would do no better, and their handles are moved out by an eighth of the tolerance.
-  reach = max(magnitude(handle - tangent.origin), @tolerance / 8.0)
-  handle_blur = F64.epsilon() * (size / reach)
-
-  tangent.points_at(handle, min(1e-9 + max(curve_blur, handle_blur), max_turn))
 }
 
 fn Tangent.at_start(curve: Cubic) -> Tangent {
@@ -229,16 +125,6 @@ fn Tangent.at_start(curve: Cubic) -> Tangent {
 }
 
 fn Tangent.at(self, distance: F64) -> Point { @origin + @heading * distance }
-
-fn Tangent.first_step(self) -> Point { grid.step_along(@origin, @heading) }
-
-fn Tangent.points_at(self, point: Point, slack: F64) -> Bool {
-  claim result == is_ahead(point, @origin, @heading, slack)
-
-  if point == @origin { return false }
-  toward = direction(@origin, point)
-  toward.dot(@heading) > 0.0 and toward.cross(@heading).abs() <= slack
-}
 
 spec fn Tangent.is_from(self, endpoint: Point, first: Point, second: Point, third: Point) -> Bool {
   identical(@origin, endpoint)
