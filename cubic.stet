@@ -31,8 +31,8 @@ pub fn Cubic.reversed(self) -> Cubic {
   Cubic { start: @end, first_handle: @second_handle, second_handle: @first_handle, end: @start }
 }
 
-// Returns the part of the curve between two parameters.
-pub fn Cubic.part(self, from: F64, to: F64) -> Cubic {
+// Returns the part of the curve between two parameters. It's inline for the sake of `Fit.part`.
+pub inline fn Cubic.part(self, from: F64, to: F64) -> Cubic {
   Cubic {
     start: @blossom(from, from, from),
     first_handle: @blossom(from, from, to),

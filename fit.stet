@@ -91,7 +91,8 @@ pub fn Fit.piece_passes(self, count: Count, index: Size) -> Bool {
   stays_within(Cubic.of_quadratic(start, handle, end), @part(count, index), @error_limit)
 }
 
-fn Fit.part(self, count: Count, index: Size) -> Cubic {
+// This is inline since a call here would make a whole conversion some 5% slower.
+inline fn Fit.part(self, count: Count, index: Size) -> Cubic {
   @curve.part(F64(index) / F64(count), F64(index + 1) / F64(count))
 }
 
