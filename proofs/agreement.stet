@@ -32,4 +32,26 @@ proof fn overlap_is_agreement(shared: Measurements, variants: [Outline], c: Size
   require is_shared_by(shared, variants, c, s)
   claim shared.has_direction() == edges_agree(variants, c, s, :direction)
   claim shared.has_spacing() == edges_agree(variants, c, s, :spacing)
+
+  overlap_is_pairwise(shared.direction_x, variants, c, s, :direction_x)
+  overlap_is_pairwise(shared.direction_y, variants, c, s, :direction_y)
+  overlap_is_pairwise(shared.first_fraction, variants, c, s, :first_fraction)
+  overlap_is_pairwise(shared.second_fraction, variants, c, s, :second_fraction)
+}
+
+proof fn overlap_is_pairwise(
+  shared: Interval,
+  variants: [Outline],
+  c: Size,
+  s: Size,
+  measure: Measure,
+) {
+  require is_overlap_of(shared, variants, c, s, measure)
+  claim shared.has_any() == every one in variants {
+    every other in variants {
+      if edge_at(one, c, s) is some(a) and edge_at(other, c, s) is some(b) {
+        overlap_in(a, b, measure)
+      }
+    }
+  }
 }
