@@ -33,6 +33,7 @@ proof fn overlap_is_agreement(shared: Measurements, variants: [Outline], c: Size
   claim shared.has_direction() == edges_agree(variants, c, s, :direction)
   claim shared.has_spacing() == edges_agree(variants, c, s, :spacing)
 
+  // The argument is the same for all four measurements.
   overlap_is_pairwise(shared.direction_x, variants, c, s, :direction_x)
   overlap_is_pairwise(shared.direction_y, variants, c, s, :direction_y)
   overlap_is_pairwise(shared.first_fraction, variants, c, s, :first_fraction)
