@@ -17,7 +17,6 @@
 - A handle that's on the line to within README.md's allowance is no bend, and sets no end direction for the line.
 - A cubic is a single point only if all four of its points are exactly the same. Any other that ends at its start stays a curve, however small it is.
 - An empty list of variants gives an empty list. Outlines without contours, and contours without segments, are kept.
-- Blends needn't keep end directions. Nor need the results of `convert` and `convert_all`, once a caller has rounded them.
 
 ## Other rules for TrueType points
 - At each count, the handles are those that `convert_all` would place, rounded to the nearest unit with halves upward, or else stepped off an endpoint as README.md says. A lone handle that's out of range goes next to the start. No other positions are tried, so (0, 0), (33, 17), (67, 33), (100, 50) takes two pieces.
